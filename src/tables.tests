@@ -1,0 +1,72 @@
+import ./sheet { Mistake }
+
+const header = "town,date,subuh,isya\n"
+
+fn read_files(files: [Text]) -> Approved {
+  var collector = Collector.new()
+  for file in files { collector.add_file(file) }
+  collector.finish()
+}
+
+fn complaint(files: [Text]) -> Text {
+  _ = read_files(files) catch e { return "{e.line}: {e.message}" }
+  "accepted"
+}
+
+test "rows from several files are sorted by town and date" {
+  approved = read_files([
+    header + "Solo,2027-01-03,04:02,19:11\nBogor,2027-01-01,04:18,19:28\n",
+    header + "Solo,2027-01-01,04:01,19:10\n",
+  ])
+  expect approved.kinds == ["subuh", "isya"]
+  expect approved.tables.map(table => table.town) == ["Bogor", "Solo"]
+  expect approved.tables[1].days.keys() == [20_819, 20_821]
+  expect approved.tables[1].days.values() == [[241, 1150], [242, 1151]]
+}
+
+test "a spreadsheet's export reads like a plain file" {
+  exported = "\u{feff}Town;Date;Subuh;Isya\r\n Solo ;2027-01-01; 4:01;19:10\r\n;;;\r\n"
+  expect read_files([exported]) == read_files([header + "Solo,2027-01-01,04:01,19:10"])
+}
+
+test "two times may be the same minute" {
+  expect complaint([header + "Solo,2027-01-01,04:01,04:01"]) == "accepted"
+}
+
+test "a bad header is refused" {
+  wrong = "1: the header must be town, date and then the name of each time"
+  expect complaint([""]) == "1: the file is empty"
+  expect complaint([header]) == "1: there are no rows below the header"
+  expect complaint(["town,date\n"]) == wrong
+  expect complaint(["date,town,subuh\n"]) == wrong
+  expect complaint(["town,date,subuh,\n"]) == "1: a column has no name"
+  expect complaint(["town,date,subuh,Subuh\n"]) == "1: two columns are named subuh"
+  expect complaint([header + "Solo,2027-01-01,04:01,19:10", "town,date,isya,subuh\n"])
+    == "1: the times must be those of the first file: subuh, isya"
+}
+
+table BadRow   | row: Str                      | message: Str {
+  short        | "Solo,2027-01-02,04:01"       | "expected 4 cells, but found 3"
+  open_quote   | "\"Solo,2027-01-02,04:01"     | "a quote isn't closed"
+  no_town      | ",2027-01-02,04:01,19:10"     | "the town is blank"
+  no_such_date | "Solo,2027-02-29,04:01,19:10" | `"2027-02-29" isn't a date such as 2027-01-31`
+  blank_time   | "Solo,2027-01-02,04:01,"      | `isya is "", which isn't a time such as 04:31`
+  out_of_order | "Solo,2027-01-02,19:10,04:01" | "isya is earlier than subuh"
+  repeated     | "Solo,2027-01-01,04:01,19:10" | "Solo already has a row for 2027-01-01"
+  respelled    | "SOLO,2027-01-02,04:01,19:10" | `"SOLO" was spelled "Solo" earlier`
+}
+
+test "a bad row is refused, with its line" {
+  bad = each(BadRow.all)
+  expect complaint([header + "Solo,2027-01-01,04:01,19:10\n" + bad.row]) == "3: {bad.message}"
+}
+
+test "a damaged file is read or refused, with no panic" (position: u8, new_byte: u8?) {
+  var bytes = concat([header, "\"Solo\",2027-01-01,04:01,19:10\nSolo,2027-01-02,04:01,19:10\n"])
+  at = Int(position) % bytes.size
+  if new_byte is some(byte) { bytes[at] = byte } else { bytes.truncate(at) }
+  approved = read_files([bytes.utf8_lossy()]) catch Mistake(_) { return }
+  for table in approved.tables {
+    expect table.days.all((_, times) => times.size == approved.kinds.size)
+  }
+}
