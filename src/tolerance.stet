@@ -1,0 +1,87 @@
+// How far each time may move. The publisher's limits and the day's order are both settled here, as
+// one window for each time, so the rest of the program can treat each kind of time by itself.
+import unicode
+import ./sheet { Row }
+import ./timetable { Minute, Times, last_minute }
+
+// The most minutes by which a kind of time may move each way. Zero forbids that direction.
+pub data Tolerance { earlier: Size = 0, later: Size = 0 }
+
+// What may be published in place of an approved time.
+pub data Window { earliest: Minute, latest: Minute }
+
+pub fn Window.has(self, minute: Int) -> Bool { @earliest <= minute <= @latest }
+
+pub spec fn is_within(tolerance: Tolerance, approved: Int, published: Int) -> Bool {
+  approved - tolerance.earlier <= published <= approved + tolerance.later
+}
+
+pub fn window(times: Times, tolerances: [Tolerance], kind: Size) -> Window {
+  require kind < times.size and tolerances.size == times.size
+  claim result.has(times[kind])
+  claim is_within(tolerances[kind], times[kind], result.earliest)
+  claim is_within(tolerances[kind], times[kind], result.latest)
+
+  approved = times[kind]
+  earlier = if kind == 0 {
+    min(tolerances[kind].earlier, approved)
+  } else {
+    share_gap(times, tolerances, kind - 1).for_second
+  }
+
+  later = if kind == times.size - 1 {
+    min(tolerances[kind].later, last_minute - approved)
+  } else {
+    share_gap(times, tolerances, kind).for_first
+  }
+
+  Window { earliest: approved - earlier, latest: approved + later }
+}
+
+// Whatever is chosen from two neighboring windows is in order.
+pub proof fn windows_keep_order(times: Times, tolerances: [Tolerance], kind: Size) {
+  require kind + 1 < times.size and tolerances.size == times.size
+  claim window(times, tolerances, kind).latest <= window(times, tolerances, kind + 1).earliest
+  claim if times[kind] < times[kind + 1] {
+    window(times, tolerances, kind).latest < window(times, tolerances, kind + 1).earliest
+  }
+}
+
+// How far two neighboring times may move toward each other.
+data Shares { for_first: Size, for_second: Size }
+
+// Shares out the minutes between a time and the next, less one that keeps them apart. Each may have
+// half, and whatever the other can't use.
+fn share_gap(times: Times, tolerances: [Tolerance], first: Size) -> Shares {
+  spare = max(times[first + 1] - times[first] - 1, 0)
+  second_wants = tolerances[first + 1].earlier
+  for_first = min(tolerances[first].later, max(spare / 2, spare - second_wants))
+  Shares { for_first, for_second: min(second_wants, spare - for_first) }
+}
+
+// Returns a tolerance for each kind. A kind that the file leaves out may not move.
+pub fn read(text: Str, kinds: [Text]) -> List<Tolerance> {
+  var file = sheet.open(text)
+  if file.header.cells.map(cell => unicode.name_key(cell)) is not ["time", "earlier", "later"] {
+    fail file.header.mistake("the header must be time, earlier, later")
+  }
+
+  var stated = Map<Text, Tolerance>()
+  while file.next() is some(row) {
+    name = unicode.name_key(row.cells[0])
+    if not kinds.has(name) {
+      fail row.mistake("\"{row.cells[0]}\" isn't one of the tables' times: {kinds.join(", ")}")
+    }
+
+    if stated.has(name) { fail row.mistake("{name} is listed twice") }
+    stated[name] = Tolerance { earlier: read_minutes(row, 1), later: read_minutes(row, 2) }
+  }
+
+  kinds.map(name => stated.get(name) else Tolerance {})
+}
+
+fn read_minutes(row: Row, column: Size) -> Size {
+  cell = row.cells[column]
+  if cell.parse_digits(10) is some(number) and Size.of(number) is some(minutes) { return minutes }
+  fail row.mistake("\"{cell}\" isn't a number of minutes such as 0 or 2")
+}
