@@ -1,0 +1,35 @@
+import ./timetable { Minute, Times }
+
+// Makes a table with one time a day, from day 0. A none is a missing day.
+fn table_of(minutes: [Minute?]) -> Timetable {
+  var days = Map<Day, Times>()
+  for day, minute in minutes {
+    if minute is some(present) { days[day] = [present] }
+  }
+
+  Timetable { town: "town", days }
+}
+
+fn entries(town: [Minute?], tolerance: Tolerance) -> Int {
+  reference = table_of([300, 301, 303, none, 306, 307])
+  measure([reference, table_of(town)], [tolerance]).towns[0][1] / entry_size
+}
+
+test "a town that moves with its reference needs one entry, however far away it is" {
+  expect entries([400, 401, 403, none, 406, 407], Tolerance {}) == 1
+  expect entries([none, none, 203, none, none, 207], Tolerance {}) == 1
+}
+
+test "an odd minute needs an entry, unless the tolerance covers it" {
+  town: List<Minute?> = [400, 402, 403, none, 406, 407]
+  expect entries(town, Tolerance {}) == 2
+  expect entries(town, Tolerance { later: 1 }) == 1
+}
+
+test "each day that the reference lacks needs an entry" {
+  expect entries([400, 401, 403, 404, 406, 407, 408], Tolerance {}) == 3
+}
+
+test "a table's size is its days and its times" {
+  expect measure([table_of([300, none, 303])], [Tolerance {}]).tables == [4]
+}
