@@ -1,0 +1,71 @@
+// Turns the approved tables into the dataset. The grouping and the fit only propose references and
+// offsets. Whatever they propose, a time that would fall outside its window becomes an exception.
+import parallel
+import ./dataset { Adjustment, Dataset, Offset, Town, offset_time, spans_of }
+import ./distance
+import ./fit { Target, fit_offsets }
+import ./grouping { ReferenceLimit }
+import ./timetable { Approved, Day, Minute, Timetable }
+import ./tolerance { Tolerance, window }
+
+pub fn remodel(approved: Approved, tolerances: [Tolerance], limit: ReferenceLimit) -> Dataset {
+  chosen = grouping.group(distance.measure(approved.tables, tolerances), limit)
+  references = chosen.references.map(town => approved.tables[town])
+  towns = parallel.filled_by(approved.tables.size, town => {
+    remodel_town(approved.tables[town], tolerances, references, chosen.groups[town])
+  })
+
+  Dataset { kinds: approved.kinds, references, towns }
+}
+
+fn remodel_town(
+  table: Timetable,
+  tolerances: [Tolerance],
+  references: [Timetable],
+  reference: Size,
+) -> Town {
+  var adjustments = List<Adjustment>()
+  for kind in 0..tolerances.size {
+    offsets = fit_offsets(targets(table, tolerances, references[reference], kind))
+    adjustments.push(with_exceptions(table, tolerances, references[reference], kind, offsets))
+  }
+
+  Town { name: table.town, reference, spans: spans_of(table.days.keys()), adjustments }
+}
+
+// Returns a target for each day that both tables have.
+fn targets(
+  table: Timetable,
+  tolerances: [Tolerance],
+  reference: Timetable,
+  kind: Size,
+) -> List<Target> {
+  table.days.filter_map((day, times) => {
+    base = (try reference.days.get(day))[kind]
+    allowed = window(times, tolerances, kind)
+    Target {
+      day,
+      low: allowed.earliest - base,
+      exact: times[kind] - base,
+      high: allowed.latest - base,
+    }
+  })
+}
+
+// An exception is always the approved time itself.
+fn with_exceptions(
+  table: Timetable,
+  tolerances: [Tolerance],
+  reference: Timetable,
+  kind: Size,
+  take offsets: List<Offset>,
+) -> Adjustment {
+  var exceptions = Map<Day, Minute>()
+  for day, times in table.days {
+    proposed = offset_time(reference, offsets, day, kind)
+    is_allowed = proposed is some(minute) and window(times, tolerances, kind).has(minute)
+    if not is_allowed { exceptions[day] = times[kind] }
+  }
+
+  Adjustment { offsets, exceptions }
+}
