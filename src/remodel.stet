@@ -5,10 +5,23 @@ import ./dataset { Adjustment, Dataset, Offset, Town, offset_time, spans_of }
 import ./distance
 import ./fit { Target, fit_offsets }
 import ./grouping { ReferenceLimit }
+import ./rules { fills_no_day, keeps_order, keeps_tolerances }
 import ./timetable { Approved, Day, Minute, Timetable }
 import ./tolerance { Tolerance, window }
 
 pub fn remodel(approved: Approved, tolerances: [Tolerance], limit: ReferenceLimit) -> Dataset {
+  require approved.tables.all(table => table.has_kinds(tolerances.size))
+  claim result.kinds == approved.kinds and result.towns.size == approved.tables.size
+  claim every reference in result.references { approved.tables.has(reference) }
+  claim every at, town in result.towns {
+    table = approved.tables[at]
+    town.name == table.town
+      and result.references.get(town.reference) is some(reference)
+      and keeps_tolerances(table, tolerances, town, reference)
+      and keeps_order(table, town, reference)
+      and fills_no_day(table, town, reference)
+  }
+
   chosen = grouping.group(distance.measure(approved.tables, tolerances), limit)
   references = chosen.references.map(town => approved.tables[town])
   towns = parallel.filled_by(approved.tables.size, town => {
@@ -24,8 +37,19 @@ fn remodel_town(
   references: [Timetable],
   reference: Size,
 ) -> Town {
+  require reference < references.size and table.has_kinds(tolerances.size)
+  claim result.name == table.town and result.reference == reference
+  claim keeps_tolerances(table, tolerances, result, references[reference])
+  claim keeps_order(table, result, references[reference])
+  claim fills_no_day(table, result, references[reference])
+
   var adjustments = List<Adjustment>()
   for kind in 0..tolerances.size {
+    invariant adjustments.size == kind
+    invariant every done in 0..kind {
+      stays_in_windows(table, tolerances, references[reference], done, adjustments[done])
+    }
+
     offsets = fit_offsets(targets(table, tolerances, references[reference], kind))
     adjustments.push(with_exceptions(table, tolerances, references[reference], kind, offsets))
   }
@@ -60,6 +84,9 @@ fn with_exceptions(
   kind: Size,
   take offsets: List<Offset>,
 ) -> Adjustment {
+  require kind < tolerances.size and table.has_kinds(tolerances.size)
+  claim stays_in_windows(table, tolerances, reference, kind, result)
+
   var exceptions = Map<Day, Minute>()
   for day, times in table.days {
     proposed = offset_time(reference, offsets, day, kind)
@@ -68,4 +95,19 @@ fn with_exceptions(
   }
 
   Adjustment { offsets, exceptions }
+}
+
+spec fn stays_in_windows(
+  table: Timetable,
+  tolerances: [Tolerance],
+  reference: Timetable,
+  kind: Size,
+  adjustment: Adjustment,
+) -> Bool {
+  every day, times in table.days {
+    kind < times.size
+      and times.size == tolerances.size
+      and adjustment.time_on(reference, day, kind) is some(shown)
+      and window(times, tolerances, kind).has(shown)
+  }
 }

@@ -15,6 +15,10 @@ pub type Times = List<Minute> where it.is_sorted()
 // One town's table. A day that the source lacks has no entry.
 pub data Timetable { town: Text, days: Map<Day, Times> }
 
+pub fn Timetable.has_kinds(self, count: Size) -> Bool {
+  every _, times in @days { times.size == count }
+}
+
 // `kinds` names each of a day's times.
 pub data Approved { kinds: List<Text>, tables: List<Timetable> }
 

@@ -1,0 +1,54 @@
+// The publisher's rules, in terms of the times that a town's people are shown.
+import ./dataset { Town }
+import ./timetable { Day, Timetable, last_minute }
+import ./tolerance { Tolerance }
+
+// Every approved time is shown, on the same date and within its tolerance each way.
+pub spec fn keeps_tolerances(
+  approved: Timetable,
+  tolerances: [Tolerance],
+  town: Town,
+  reference: Timetable,
+) -> Bool {
+  every day, times in approved.days {
+    every kind in 0..times.size {
+      kind < tolerances.size
+        and town.time_on(reference, day, kind) is some(shown)
+        and -tolerances[kind].earlier <= shown - times[kind] <= tolerances[kind].later
+        and 0 <= shown <= last_minute
+    }
+  }
+}
+
+// No two times swap, and no two that were different become the same.
+pub spec fn keeps_order(approved: Timetable, town: Town, reference: Timetable) -> Bool {
+  every day, times in approved.days {
+    every kind in 1..times.size {
+      town.time_on(reference, day, kind - 1) is some(first)
+        and town.time_on(reference, day, kind) is some(second)
+        and (first < second or (first == second and times[kind - 1] == times[kind]))
+    }
+  }
+}
+
+// Nothing is shown for a day that the town's own table lacks.
+pub spec fn fills_no_day(approved: Timetable, town: Town, reference: Timetable) -> Bool {
+  every day: Day, kind: Size {
+    approved.days.has(day) or town.time_on(reference, day, kind) is none
+  }
+}
+
+// A kind of time with no tolerance is shown exactly as it was approved.
+pub proof fn zero_tolerance_is_exact(
+  approved: Timetable,
+  tolerances: [Tolerance],
+  town: Town,
+  reference: Timetable,
+  kind: Size,
+) {
+  require keeps_tolerances(approved, tolerances, town, reference)
+  require tolerances.get(kind) == Tolerance { earlier: 0, later: 0 }
+  claim every day, times in approved.days {
+    if kind < times.size { town.time_on(reference, day, kind) == Int(times[kind]) }
+  }
+}
