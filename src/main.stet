@@ -1,20 +1,42 @@
 // The command line and the files. No other module reads or writes anything.
 import cli
+import file_trees
 import io
 import system
+import ./dataset { Dataset }
+import ./grouping { ReferenceLimit }
+import ./remodel { remodel }
+import ./sheet
 import ./tables
 import ./timetable { Approved }
+import ./tolerance { Tolerance }
 
 // Remodels prayer timetables as a few reference tables, with offsets and exceptions for each town.
 type Command =
-  | build(tables: TableFiles)  // read the approved tables
+  | build(tables: TableFiles, Build)  // make a dataset from CSV files of approved tables
 
 type TableFiles = List<cli.File> where it.size > 0, "name at least one file of tables"
 
+data Build {
+  out: cli.File,                        // the folder to create
+  tolerances: cli.File?,                // how far each time may move; without this, none may
+  max_references: ReferenceLimit = 12,  // use at most N reference tables
+}
+
 Command is cli.Cli
+
+Build is cli.Cli {
+  out as "-o --out FOLDER"
+  tolerances as "-t --tolerances FILE"
+  max_references as "--max-references N"
+}
 
 // The ways that a run can fail. Each holds the message for the user.
 type Failure = bad_input(Text) | file_trouble(Text)
+
+fn bad_file(file: cli.File, mistake: sheet.Mistake) -> Failure {
+  :bad_input("{file}:{mistake.line}: {mistake.message}")
+}
 
 fn read_text(file: cli.File) -> Text {
   io.read_text(file.path()) catch e { fail Failure.file_trouble(e.unquoted()) }
@@ -24,16 +46,43 @@ fn read_tables(files: [cli.File]) -> Approved {
   var collector = tables.Collector.new()
   for file in files {
     text = read_text(file)
-    collector.add_file(text) catch e { fail Failure.bad_input("{file}:{e.line}: {e.message}") }
+    collector.add_file(text) catch e { fail bad_file(file, e) }
   }
 
   collector.finish()
 }
 
+fn read_tolerances(given: cli.File?, kinds: [Text]) -> List<Tolerance> {
+  file = given else return kinds.map(_ => Tolerance {})
+  text = read_text(file)
+  tolerance.read(text, kinds) catch e { fail bad_file(file, e) }
+}
+
+// The folder appears whole or not at all, and never replaces one that has anything in it.
+fn save(out: Path, remodeled: Dataset) {
+  options = system.TreeOptions {
+    max_total_bytes: Size.largest(),
+    mode: 0o666,
+    allow_empty_target: true,
+  }
+
+  file_trees.save_tree_with(out, options, (edit folder) => {
+    folder.add_file("dataset.json", fill: add => add(remodeled.to_json()))
+  })
+}
+
+fn build(files: [cli.File], options: Build) {
+  approved = read_tables(files)
+  tolerances = read_tolerances(options.tolerances, approved.kinds)
+  remodeled = remodel(approved, tolerances, options.max_references)
+  save(options.out.path(), remodeled) catch e {
+    fail Failure.file_trouble("can't create {options.out}: {e}")
+  }
+}
+
 fn run(command: Command) {
   match command {
-    :build(files) =>
-      Console.print("Read {read_tables(files).tables.size.with_noun("town", "towns")}.")
+    :build(files, options) => build(files, options)
   }
 }
 

@@ -1,32 +1,87 @@
 // These tests run the real main on a simulated machine.
-import server/scenarios { CommandResult, run_command, write_file }
+import server/scenarios {
+  CommandResult, check_all_or_nothing, check_concurrent, read_file, run_command, write_file,
+}
 
+// Solo lacks 3 January, and its last maghrib is well away from the others.
 const approved_csv = """
   town,date,subuh,maghrib
   Bogor,2027-01-01,04:18,18:13
+  Bogor,2027-01-02,04:19,18:13
+  Bogor,2027-01-03,04:19,18:14
+  Bogor,2027-01-04,04:20,18:14
+  Bogor,2027-01-05,04:20,18:15
   Solo,2027-01-01,04:01,17:58
+  Solo,2027-01-02,04:01,17:58
+  Solo,2027-01-04,04:03,17:59
+  Solo,2027-01-05,04:03,18:09
 
   """
 
+const tolerances_csv = "time,earlier,later\nsubuh,0,1\nmaghrib,0,1\n"
+
 fn with_tool(scene: fn()) {
-  scenarios.run(main, autostart: false, files: [("tables.csv", approved_csv)], scene)
+  scenarios.run(
+    main,
+    autostart: false,
+    files: [("tables.csv", approved_csv), ("limits.csv", tolerances_csv)],
+    scene,
+  )
 }
 
 fn refusal(exit_code: Int, message: Str) -> CommandResult {
   CommandResult { exit_code, stderr: "prayer-offsets: {message}\n" }
 }
 
-test "the tables are read" with scenarios {
+test "build writes the dataset" with scenarios {
   with_tool(() => {
-    expect run_command("build tables.csv") == CommandResult { stdout: "Read 2 towns.\n" }
+    expect run_command("build tables.csv -t limits.csv -o out").exit_code == 0
+    expect read_file("out/dataset.json")
+      == `{"kinds":["subuh","maghrib"],"references":[{"town":"Bogor","days":[[20819,[258,1093]],`
+        + `[20820,[259,1093]],[20821,[259,1094]],[20822,[260,1094]],[20823,[260,1095]]]}],`
+        + `"towns":[{"name":"Bogor","reference":0,"spans":[[20819,20823]],"adjustments":`
+        + `[{"offsets":[[20819,0]],"exceptions":[]},{"offsets":[[20819,0]],"exceptions":[]}]},`
+        + `{"name":"Solo","reference":0,"spans":[[20819,20820],[20822,20823]],"adjustments":`
+        + `[{"offsets":[[20819,-17]],"exceptions":[]},`
+        + `{"offsets":[[20819,-15]],"exceptions":[[20823,1089]]}]}]}`
   })
 }
 
-test "a mistake in a table is reported with its file and line" with scenarios {
+test "a mistake is reported with its file and line, and nothing is written" with scenarios {
   with_tool(() => {
     write_file("more.csv", "town,date,subuh,maghrib\nSolo,2027-01-01,04:01,17:58\n")
-    expect run_command("build tables.csv more.csv")
+    expect run_command("build tables.csv more.csv -o out")
       == refusal(1, "more.csv:2: Solo already has a row for 2027-01-01")
-    expect run_command("build absent.csv") == refusal(2, "absent.csv: no such file or folder")
+    expect run_command("build tables.csv -t more.csv -o out")
+      == refusal(1, "more.csv:1: the header must be time, earlier, later")
+    expect run_command("build absent.csv -o out")
+      == refusal(2, "absent.csv: no such file or folder")
+    expect run_command("build tables.csv -o out --max-references 0").exit_code == 2
+    expect read_file("out/dataset.json") is none
+  })
+}
+
+test "nothing that exists is replaced" with scenarios {
+  with_tool(() => {
+    expect run_command("build tables.csv -o out").exit_code == 0
+    first = read_file("out/dataset.json")
+    expect run_command("build tables.csv -t limits.csv -o out")
+      == refusal(2, "can't create out: it already exists")
+    expect read_file("out/dataset.json") == first
+
+    expect run_command("build tables.csv -o tables.csv").exit_code == 2
+    expect read_file("tables.csv") == approved_csv
+  })
+}
+
+test "whatever fails, the folder is whole or absent" with scenarios {
+  with_tool(() => check_all_or_nothing("build tables.csv -t limits.csv -o out"))
+}
+
+test "two builds into one folder don't mix their files" with scenarios {
+  with_tool(() => {
+    check_concurrent("build tables.csv -t limits.csv -o out", "build tables.csv -o out", busy: [
+      "busy",
+    ])
   })
 }
