@@ -3,6 +3,7 @@ import cli
 import file_trees
 import io
 import system
+import ./account { Account }
 import ./dataset { Dataset }
 import ./grouping { ReferenceLimit }
 import ./remodel { remodel }
@@ -59,7 +60,7 @@ fn read_tolerances(given: cli.File?, kinds: [Text]) -> List<Tolerance> {
 }
 
 // The folder appears whole or not at all, and never replaces one that has anything in it.
-fn save(out: Path, remodeled: Dataset) {
+fn save(out: Path, remodeled: Dataset, account: Account) {
   options = system.TreeOptions {
     max_total_bytes: Size.largest(),
     mode: 0o666,
@@ -68,6 +69,9 @@ fn save(out: Path, remodeled: Dataset) {
 
   file_trees.save_tree_with(out, options, (edit folder) => {
     folder.add_file("dataset.json", fill: add => add(remodeled.to_json()))
+    folder.add_file("changes.csv", fill: add => add(account.changes_csv()))
+    folder.add_file("exceptions.csv", fill: add => add(account.exceptions_csv()))
+    folder.add_file("towns.csv", fill: add => add(account.towns_csv()))
   })
 }
 
@@ -75,9 +79,12 @@ fn build(files: [cli.File], options: Build) {
   approved = read_tables(files)
   tolerances = read_tolerances(options.tolerances, approved.kinds)
   remodeled = remodel(approved, tolerances, options.max_references)
-  save(options.out.path(), remodeled) catch e {
+  account = Account.new(approved, remodeled)
+  save(options.out.path(), remodeled, account) catch e {
     fail Failure.file_trouble("can't create {options.out}: {e}")
   }
+
+  Console.print(account.summary())
 }
 
 fn run(command: Command) {

@@ -47,6 +47,25 @@ test "build writes the dataset" with scenarios {
   })
 }
 
+test "build accounts for every change" with scenarios {
+  with_tool(() => {
+    expect run_command("build tables.csv -t limits.csv -o out").stdout.lines() == [
+      "Towns: 2",
+      "Reference tables: 1",
+      "Offset ranges: 4",
+      "Exceptions: 1",
+      "Times changed: 1 of 18",
+    ]
+    expect read_file("out/changes.csv")
+      == "town,date,time,approved,shown,shift\nSolo,2027-01-02,subuh,04:01,04:02,1\n"
+    expect read_file("out/exceptions.csv")
+      == "town,date,time,shown,reason\nSolo,2027-01-05,maghrib,18:09,the offset is 9 min too early\n"
+    expect read_file("out/towns.csv")
+      == "town,reference,days,missing_days,ranges,exceptions,changed,most_earlier,most_later\n"
+        + "Bogor,Bogor,5,0,2,0,0,0,0\nSolo,Bogor,4,1,2,1,1,0,1\n"
+  })
+}
+
 test "a mistake is reported with its file and line, and nothing is written" with scenarios {
   with_tool(() => {
     write_file("more.csv", "town,date,subuh,maghrib\nSolo,2027-01-01,04:01,17:58\n")

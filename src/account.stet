@@ -1,0 +1,130 @@
+// The publisher's account of a dataset, as three CSV files that go town by town.
+import csv
+import ./changes { Change, find_changes }
+import ./dataset { Dataset, Town, offset_time }
+import ./timetable { Approved, Day, Timetable, clock_text, date_text }
+
+// `changes` has a list for each of the dataset's towns.
+pub type Account { dataset: read Dataset, changes: List<List<Change>> }
+
+pub fn Account.new(approved: Approved, dataset: Dataset) -> Account {
+  changes = List.filled_by(dataset.towns.size, at => {
+    town = dataset.towns[at]
+    find_changes(approved.tables[at], town, dataset.references[town.reference])
+  })
+
+  Account { dataset, changes }
+}
+
+pub fn Account.summary(self) -> Text {
+  towns = @dataset.towns
+  time_count = towns.sum(town => day_count(town)) * @dataset.kinds.size
+  """
+    Towns: {towns.size}
+    Reference tables: {@dataset.references.size}
+    Offset ranges: {towns.sum(town => range_count(town))}
+    Exceptions: {towns.sum(town => exception_count(town))}
+    Times changed: {@changes.sum(list => list.size)} of {time_count}
+    """
+}
+
+// Has a row for each time that isn't shown as it was approved.
+pub fn Account.changes_csv(self) -> Text {
+  var out = start_csv(["town", "date", "time", "approved", "shown", "shift"])
+  for at, town in @dataset.towns {
+    for change in @changes[at] {
+      out.write_row([
+        town.name,
+        date_text(change.day),
+        @dataset.kinds[change.kind],
+        clock_text(change.approved),
+        clock_text(change.shown),
+        "{change.shift()}",
+      ])
+    }
+  }
+
+  out.take_text()
+}
+
+// Has a row for each time that the dataset stores outright.
+pub fn Account.exceptions_csv(self) -> Text {
+  var out = start_csv(["town", "date", "time", "shown", "reason"])
+  for town in @dataset.towns {
+    reference = @dataset.references[town.reference]
+    for (day, kind) in exception_places(town) {
+      minute = town.adjustments[kind].exceptions[day]
+      out.write_row([
+        town.name,
+        date_text(day),
+        @dataset.kinds[kind],
+        clock_text(minute),
+        exception_reason(town, reference, day, kind),
+      ])
+    }
+  }
+
+  out.take_text()
+}
+
+// Has a row for each town, whether or not it changed.
+pub fn Account.towns_csv(self) -> Text {
+  var out = start_csv([
+    "town", "reference", "days", "missing_days", "ranges", "exceptions", "changed", "most_earlier",
+    "most_later",
+  ])
+  all_days = period_size(@dataset.towns)
+  for at, town in @dataset.towns {
+    shifts = @changes[at].map(change => change.shift())
+    counts = [
+      day_count(town),
+      all_days - day_count(town),
+      range_count(town),
+      exception_count(town),
+      shifts.size,
+      max(-(shifts.min() else 0), 0),
+      max(shifts.max() else 0, 0),
+    ]
+    out.write_cell(town.name)
+    out.write_cell(@dataset.references[town.reference].town)
+    for count in counts { out.write_cell("{count}") }
+    out.end_row()
+  }
+
+  out.take_text()
+}
+
+fn start_csv(header: [Text]) -> csv.Writer {
+  var out = csv.Writer.for_people(',', line_ending: :lf)
+  out.write_row(header)
+  out
+}
+
+// Returns the day and the kind of each exception, in order.
+fn exception_places(town: Town) -> List<(Day, Size)> {
+  var places = List<(Day, Size)>()
+  for kind, adjustment in town.adjustments {
+    for day, _ in adjustment.exceptions { places.push((day, kind)) }
+  }
+
+  places.sorted()
+}
+
+fn exception_reason(town: Town, reference: Timetable, day: Day, kind: Size) -> Text {
+  adjustment = town.adjustments[kind]
+  by_offset =
+    offset_time(reference, adjustment.offsets, day, kind) else return "the reference lacks this day"
+  shift = by_offset - adjustment.exceptions[day]
+  "the offset is {shift.abs()} min too {if shift < 0 { "early" } else { "late" }}"
+}
+
+// Counts the days from the first that any town has to the last.
+fn period_size(towns: [Town]) -> Int {
+  ends = towns.flat_map(town => town.spans.flat_map(span => [span.0, span.1]))
+  (some(first), some(last)) = (ends.min(), ends.max()) else return 0
+  last - first + 1
+}
+
+fn day_count(town: Town) -> Int { town.spans.sum(span => span.1 - span.0 + 1) }
+fn range_count(town: Town) -> Int { town.adjustments.sum(each => each.offsets.size) }
+fn exception_count(town: Town) -> Int { town.adjustments.sum(each => each.exceptions.size) }
