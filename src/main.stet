@@ -5,6 +5,7 @@ import io
 import system
 import ./account { Account }
 import ./dataset { Dataset }
+import ./expand
 import ./grouping { ReferenceLimit }
 import ./remodel { remodel }
 import ./sheet
@@ -14,7 +15,8 @@ import ./tolerance { Tolerance }
 
 // Remodels prayer timetables as a few reference tables, with offsets and exceptions for each town.
 type Command =
-  | build(tables: TableFiles, Build)  // make a dataset from CSV files of approved tables
+  | build(tables: TableFiles, Build)   // make a dataset from CSV files of approved tables
+  | expand(dataset: cli.File, Expand)  // print the tables that a dataset.json stands for
 
 type TableFiles = List<cli.File> where it.size > 0, "name at least one file of tables"
 
@@ -24,7 +26,12 @@ data Build {
   max_references: ReferenceLimit = 12,  // use at most N reference tables
 }
 
+data Expand {
+  town: Text?,  // print only this town
+}
+
 Command is cli.Cli
+Expand is cli.Cli { town as "--town NAME" }
 
 Build is cli.Cli {
   out as "-o --out FOLDER"
@@ -87,9 +94,24 @@ fn build(files: [cli.File], options: Build) {
   Console.print(account.summary())
 }
 
+fn print_tables(file: cli.File, options: Expand) {
+  source = read_text(file)
+  expanded = expand.tables_csv(source, options.town) catch problem {
+    fail Failure.bad_input(match problem {
+      :damaged(reason) => "{file} is damaged: {reason}"
+      :no_such_town(name) => "{file} has no town named {name}"
+    })
+  }
+
+  io.with_stdout(add => add(expanded)) catch e {
+    fail Failure.file_trouble("the output is incomplete: {e}")
+  }
+}
+
 fn run(command: Command) {
   match command {
     :build(files, options) => build(files, options)
+    :expand(file, options) => print_tables(file, options)
   }
 }
 

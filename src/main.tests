@@ -66,6 +66,17 @@ test "build accounts for every change" with scenarios {
   })
 }
 
+test "with no tolerances, expand gives back the approved file" with scenarios {
+  with_tool(() => {
+    expect run_command("build tables.csv -o out").exit_code == 0
+    expect run_command("expand out/dataset.json") == CommandResult { stdout: approved_csv }
+    expect run_command("expand out/dataset.json --town Solo").stdout.lines().size == 5
+    expect run_command("expand out/dataset.json --town Medan")
+      == refusal(1, "out/dataset.json has no town named Medan")
+    expect run_command("expand tables.csv").stderr.contains("tables.csv is damaged")
+  })
+}
+
 test "a mistake is reported with its file and line, and nothing is written" with scenarios {
   with_tool(() => {
     write_file("more.csv", "town,date,subuh,maghrib\nSolo,2027-01-01,04:01,17:58\n")

@@ -1,0 +1,50 @@
+import ./remodel { remodel }
+import ./tables
+import ./tolerance { Tolerance }
+import ./worlds { World }
+
+const sample = `{"kinds":["subuh","isya"],"references":[{"town":"Bogor","days":`
+  + `[[0,[260,1160]],[1,[261,1160]],[2,[262,1161]]]}],`
+  + `"towns":[{"name":"Solo","reference":0,"spans":[[0,0],[2,2]],"adjustments":[`
+  + `{"offsets":[[0,-17],[2,-16]],"exceptions":[]},{"offsets":[[0,-15]],"exceptions":[[2,1150]]}]}]}`
+
+test "a town's own days are expanded, and no others" {
+  expected = "town,date,subuh,isya\nSolo,1970-01-01,04:03,19:05\nSolo,1970-01-03,04:06,19:10\n"
+  expect tables_csv(sample, none) == expected
+  expect tables_csv(sample, "solo") == expected
+  expect tables_csv(sample, "Bogor") fails Problem.no_such_town("Bogor")
+}
+
+test "with zero tolerance, the tables come back exactly" (world: World) {
+  approved = world.approved()
+  if approved.tables.is_empty() { return }
+  remodeled = remodel(approved, approved.kinds.map(_ => Tolerance {}), 2)
+
+  var collector = tables.Collector.new()
+  collector.add_file(tables_csv(remodeled.to_json(), none))
+  expect collector.finish() == approved
+}
+
+table Edit  | before: Str     | after: Str      | message: Str {
+  reference | `"reference":0` | `"reference":1` | "Solo has no reference"
+  kinds     | `,"isya"`       | ""              | "Solo has the wrong number of times"
+  spans     | "[2,2]]"        | "[0,2]]"        | "Solo has days out of order"
+  offsets   | "[2,-16]"       | "[0,-16]"       | "Solo has offsets out of order"
+  extra_day | "[2,2]]"        | "[2,3]]"        | "Solo lacks a time on 1970-01-04"
+  midnight  | "[0,-15]"       | "[0,280]"       | "Solo crosses midnight on 1970-01-01"
+  order     | "[2,1150]"      | "[2,100]"       | "Solo has times out of order on 1970-01-03"
+}
+
+test "a dataset that makes no sense is refused" {
+  change = each(Edit.all)
+  expect tables_csv(sample.replace(change.before, change.after), none) fails Problem.damaged(
+    change.message
+  )
+}
+
+test "a damaged dataset is expanded or refused, with no panic" (position: u16, new_byte: u8?) {
+  var bytes = copy sample.bytes
+  at = Int(position) % bytes.size
+  if new_byte is some(byte) { bytes[at] = byte } else { bytes.truncate(at) }
+  _ = tables_csv(bytes.utf8_lossy(), none) catch Problem(_) { return }
+}
