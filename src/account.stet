@@ -30,7 +30,7 @@ pub fn Account.summary(self) -> Text {
 
 // Has a row for each time that isn't shown as it was approved.
 pub fn Account.changes_csv(self) -> Text {
-  var out = start_csv(["town", "date", "time", "approved", "shown", "shift"])
+  var out = start_csv(["town", "date", "time", "approved", "shown", "minutes", "direction"])
   for at, town in @dataset.towns {
     for change in @changes[at] {
       out.write_row([
@@ -39,7 +39,8 @@ pub fn Account.changes_csv(self) -> Text {
         @dataset.kinds[change.kind],
         clock_text(change.approved),
         clock_text(change.shown),
-        "{change.shift()}",
+        "{change.shift().abs()}",
+        if change.shift() < 0 { "earlier" } else { "later" },
       ])
     }
   }

@@ -15,7 +15,13 @@ test "the account lists each changed time once, and nothing else" (world: World)
         shown = remodeled.towns[at].time_on(remodeled.references[0], day, kind) else panic("lost")
         if shown == minute { continue }
         place: List<Text> = [table.town, date_text(day), approved.kinds[kind]]
-        expected.push(place + [clock_text(minute), clock_text(shown), "{shown - minute}"])
+        shift: List<Text> = if shown < minute {
+          ["{minute - shown}", "earlier"]
+        } else {
+          ["{shown - minute}", "later"]
+        }
+
+        expected.push(place + [clock_text(minute), clock_text(shown)] + shift)
       }
     }
   }

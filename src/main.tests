@@ -57,7 +57,7 @@ test "build accounts for every change" with scenarios {
       "Times changed: 1 of 18",
     ]
     expect read_file("out/changes.csv")
-      == "town,date,time,approved,shown,shift\nSolo,2027-01-02,subuh,04:01,04:02,1\n"
+      == "town,date,time,approved,shown,minutes,direction\nSolo,2027-01-02,subuh,04:01,04:02,1,later\n"
     expect read_file("out/exceptions.csv")
       == "town,date,time,shown,reason\nSolo,2027-01-05,maghrib,18:09,the offset is 9 min too early\n"
     expect read_file("out/towns.csv")

@@ -86,7 +86,8 @@ with open("compact/changes.csv", newline="") as file:
             earlier, later = LIMITS[kind]
             assert -earlier <= now - was <= later, (town, date, kind)
             if now != was:
-                assert next(account) == [town, str(date), kind, clock(was), clock(now), str(now - was)]
+                shift = [str(abs(now - was)), "earlier" if now < was else "later"]
+                assert next(account) == [town, str(date), kind, clock(was), clock(now), *shift]
     assert next(account, None) is None
 
 # Storing every time as an exception would keep all the rules, so the size is checked too.
