@@ -22,3 +22,23 @@ SPEC.md is a short brief, so these were decided here. The owner may want them ot
    filled in from another town, and no approved day is lost.
 5. The account lists every time that changed, and nothing else.
 6. The dataset and its account are written together or not at all, and never over other files.
+
+## Other rules that a user would notice
+- The whole build is refused for a blank or malformed time, a day whose times are out of order, a
+  second row for a town and date (even an identical one), or a file with no rows.
+- A time is H:MM or HH:MM, from 00:00 to 23:59. So an isya after midnight can't be given.
+- Two spellings of a town that differ only in case are refused, not merged. The names of times are
+  matched in any case, and written in lower case. `--town` ignores case too.
+- Input is UTF-8, and may be separated by commas, semicolons, tabs or bars. Spaces around a cell,
+  and rows of empty cells, are ignored.
+- A tolerance for a time that the tables don't have is refused, since it may be a misspelling.
+- Where two neighboring times could meet, they share the minutes between them, so each may move less
+  than its tolerance allows.
+- A town has one reference for all its days and times. A reference town's own times never change.
+- On a day that its reference lacks, all of a town's times are exceptions.
+- Output is sorted by town (by bytes) and then by date, whatever the order of the input.
+- `missing_days` counts within the period from the first date of any town to the last of any.
+- In the account, a name that a spreadsheet would run as a formula gets a ' before it. The dataset
+  and `expand` keep names as they are.
+- `expand` prints nothing if a town that it would print is damaged. It can't tell a plausible wrong
+  time from a right one.

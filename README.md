@@ -2,3 +2,78 @@
 
 Remodels town-by-town prayer timetables as a few reference tables, with minute offsets and
 exceptions for each town, within the tolerances that the publisher sets.
+
+    stet build -o tmp/prayer-offsets
+    tmp/prayer-offsets build sample/tables.csv --tolerances sample/tolerances.csv --out tmp/edition
+    tmp/prayer-offsets expand tmp/edition/dataset.json --town Bandung
+
+`build` makes the dataset and its account. `expand` prints the times that the app will show, for
+one town or for all. The sample's times were computed for illustration, so don't pray by them.
+
+The exit code is 1 for a mistake in an input or an unknown town, and 2 for a wrong option or a file
+that can't be read or written.
+
+## What it reads
+**Tables** are one or more CSV files with the same header: `town`, `date`, and then any kinds of
+time, in the order of the day. Leave out the row of a day that a town lacks.
+
+    town,date,imsak,subuh,terbit,dhuha,dzuhur,ashar,maghrib,isya
+    Bandung,2027-01-01,04:04,04:14,05:34,06:03,11:57,15:23,18:14,19:30
+
+**Tolerances** give the most minutes by which each kind of time may move each way. A 0 forbids that
+direction. A kind that isn't listed may not move, and without `--tolerances`, none may.
+
+    time,earlier,later
+    imsak,1,0
+    maghrib,0,1
+
+## What it writes
+`--out` names a new or empty folder, which gets all four files or none.
+
+| File | What it holds |
+|-|-|
+| dataset.json | The compact dataset, exceptions included. The app needs only this. |
+| changes.csv | Each time that changed: as approved, as shown, by how many minutes and which way. |
+| exceptions.csv | Each time that's stored outright, and why. An exception is always the approved time. |
+| towns.csv | Each town's reference, its days and missing days, its counts and its largest shifts. |
+
+In dataset.json, a day is a count from 1970-01-01, and a time is minutes after local midnight.
+
+    {"kinds": ["subuh", "maghrib"],
+     "references": [{"town": "Bogor", "days": [[20819, [258, 1093]], [20820, [259, 1093]]]}],
+     "towns": [{"name": "Solo", "reference": 0, "spans": [[20819, 20820]],
+                "adjustments": [{"offsets": [[20819, -17]], "exceptions": []},
+                                {"offsets": [[20819, -15]], "exceptions": [[20820, 1089]]}]}]}
+
+A town has one adjustment for each of the `kinds`. To look up a time:
+1. If the day is in none of the town's `spans` (first and last day, inclusive), show nothing, even
+   if its reference has that day.
+2. If the adjustment's `exceptions` have the day, show that time.
+3. Otherwise take the reference's time on that day, and add the last of the `offsets` that starts on
+   or before it.
+
+## How it chooses
+References are real towns' tables, picked by a local search for a small dataset: at most 12, or
+`--max-references N`. For each town and kind of time, it then fits the fewest ranges and exceptions,
+and among those fits, the one that moves the fewest minutes.
+
+A computed year for 514 towns (12.7 MB of CSV) takes about 2 seconds on four cores. Its dataset is
+0.4 MB if each time may move two minutes one way, and 3.5 MB if none may move. Every pair of towns
+is compared, so 3,000 towns take about 30 seconds and 650 MB of memory.
+
+## What's proved and what's tested
+Proved, for any tables and tolerances once they've been read, and by the lookup above:
+- Every approved time is shown, on its own date, and no further earlier or later than its tolerance
+  allows. So a time with zero tolerance is shown exactly.
+- No two of a day's times swap, and no two different ones become the same minute.
+- A town shows nothing on a day that its own table lacks.
+- Each reference is one of the approved tables, unchanged.
+- The dataset's JSON reads back as the same dataset.
+- The list of changes has every time that changed, with its true values, and no other time.
+
+Only tested:
+- Reading the CSV files, writing the account's CSV files and totals, and `expand`.
+- That the fit is the smallest, and that the grouping is good and keeps to `--max-references`.
+- That the folder is written whole or not at all, through kills, power cuts and a second run.
+- That the lookup is as this page describes it. test/whole_country.py checks all 1.5 million times
+  of the year above with a reader of its own.
