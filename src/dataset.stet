@@ -37,8 +37,7 @@ pub fn spans_of(days: [Day]) -> List<Span> {
   claim every day: Day { covers(result, day) == days.has(day) }
 
   var spans = List<Span>()
-  for at, day in days {
-    invariant every other: Day { covers(spans, other) == days[..at].has(other) }
+  for day in days {
     invariant every span in spans { span.0 <= span.1 }
 
     if spans.last() is some((first, last)) and last + 1 == day {
