@@ -8,8 +8,8 @@ SPEC.md is a short brief, so these were decided here. The owner may want them ot
 - **May two times of a day become the same minute?** No: "in order" is taken strictly. Two that are
   already the same minute in the approved table may stay so, or move apart, but never swap.
 - **Must a gap between two times be kept,** such as the ten minutes from imsak to subuh? No, only
-  their order is. A publisher who needs the gap can let imsak move only earlier and subuh only
-  later, or let neither move.
+  their order is. To keep at least that gap, let imsak move only earlier and subuh only
+  later. To keep it exactly, let neither move.
 - **May a reference be an invented table,** such as an average? No. Each is one town's approved
   table, unchanged, so that the publisher has nothing new to approve.
 

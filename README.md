@@ -18,7 +18,7 @@ that can't be read or written.
 time, in the order of the day. Leave out the row of a day that a town lacks.
 
     town,date,imsak,subuh,terbit,dhuha,dzuhur,ashar,maghrib,isya
-    Bandung,2027-01-01,04:04,04:14,05:34,06:03,11:57,15:23,18:14,19:30
+    Bandung,2027-01-01,04:05,04:15,05:35,06:04,11:57,15:23,18:12,19:27
 
 **Tolerances** give the most minutes by which each kind of time may move each way. A 0 forbids that
 direction. A kind that isn't listed may not move, and without `--tolerances`, none may.
@@ -69,10 +69,10 @@ Proved, for any tables and tolerances once they've been read, and by the lookup 
 - A town shows nothing on a day that its own table lacks.
 - Each reference is one of the approved tables, unchanged.
 - The dataset's JSON reads back as the same dataset.
-- The list of changes has every time that changed, with its true values, and no other time.
+- A town's list of changes has every time that changed, with its true values, and no other time.
 
 Only tested:
-- Reading the CSV files, writing the account's CSV files and totals, and `expand`.
+- Reading the CSV files, turning those lists and the totals into the account's files, and `expand`.
 - That the fit is the smallest, and that the grouping is good and keeps to `--max-references`.
 - That the folder is written whole or not at all, through kills, power cuts and a second run.
 - That the lookup is as this page describes it. test/whole_country.py checks all 1.5 million times
