@@ -5,7 +5,7 @@ import ./dataset { Adjustment, Dataset, Offset, Town, offset_time, spans_of }
 import ./distance
 import ./fit { Target, fit_offsets }
 import ./grouping { ReferenceLimit }
-import ./rules { fills_no_day, keeps_order, keeps_tolerances }
+import ./rules { fills_no_day, has_exact_exceptions, keeps_order, keeps_tolerances }
 import ./timetable { Approved, Day, Minute, Timetable }
 import ./tolerance { Tolerance, window }
 
@@ -20,6 +20,7 @@ pub fn remodel(approved: Approved, tolerances: [Tolerance], limit: ReferenceLimi
       and keeps_tolerances(table, tolerances, town, reference)
       and keeps_order(table, town, reference)
       and fills_no_day(table, town, reference)
+      and has_exact_exceptions(table, town)
   }
 
   chosen = grouping.group(distance.measure(approved.tables, tolerances), limit)
@@ -42,6 +43,7 @@ fn remodel_town(
   claim keeps_tolerances(table, tolerances, result, references[reference])
   claim keeps_order(table, result, references[reference])
   claim fills_no_day(table, result, references[reference])
+  claim has_exact_exceptions(table, result)
 
   var adjustments = List<Adjustment>()
   for kind in 0..tolerances.size {
@@ -76,7 +78,6 @@ fn targets(
   })
 }
 
-// An exception is always the approved time itself.
 fn with_exceptions(
   table: Timetable,
   tolerances: [Tolerance],
@@ -86,6 +87,9 @@ fn with_exceptions(
 ) -> Adjustment {
   require kind < tolerances.size and table.has_kinds(tolerances.size)
   claim stays_in_windows(table, tolerances, reference, kind, result)
+  claim every day, minute in result.exceptions {
+    table.days.get(day) is some(times) and times.get(kind) == minute
+  }
 
   var exceptions = Map<Day, Minute>()
   for day, times in table.days {

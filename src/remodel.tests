@@ -30,6 +30,24 @@ test "every rule holds for any tables" (world: World, limit: Limit) {
   }
 }
 
+test "an exception is the approved time, and is only made where the offset misses" (world: World) {
+  approved = world.approved()
+  tolerances = world.tolerances()
+  remodeled = remodel(approved, tolerances, 1)
+  for at, town in remodeled.towns {
+    for kind, adjustment in town.adjustments {
+      for day, minute in adjustment.exceptions {
+        times = approved.tables[at].days[day]
+        expect minute == times[kind]
+
+        by_offset =
+          offset_time(remodeled.references[0], adjustment.offsets, day, kind) else continue
+        expect not window(times, tolerances, kind).has(by_offset)
+      }
+    }
+  }
+}
+
 test "the grouping's estimate is never below what the fit needs" (world: World) {
   tables = world.approved().tables
   sizes = distance.measure(tables, world.tolerances())

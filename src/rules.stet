@@ -38,6 +38,15 @@ pub spec fn fills_no_day(approved: Timetable, town: Town, reference: Timetable) 
   }
 }
 
+// A time that's stored outright is the approved time, on one of the town's own days.
+pub spec fn has_exact_exceptions(approved: Timetable, town: Town) -> Bool {
+  every kind, adjustment in town.adjustments {
+    every day, minute in adjustment.exceptions {
+      approved.days.get(day) is some(times) and times.get(kind) == minute
+    }
+  }
+}
+
 // A kind of time with no tolerance is shown exactly as it was approved.
 pub proof fn zero_tolerance_is_exact(
   approved: Timetable,
