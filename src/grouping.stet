@@ -11,6 +11,8 @@ pub type ReferenceLimit = Int where it >= 1
 data Choice { references: List<Size>, size: Int }
 
 pub fn group(sizes: Sizes, limit: ReferenceLimit) -> Grouping {
+  claim result.references.size <= limit
+
   if sizes.tables.is_empty() { return Grouping { references: [], groups: [] } }
 
   references = search(sizes, limit).references.sorted()
@@ -26,6 +28,8 @@ pub fn group(sizes: Sizes, limit: ReferenceLimit) -> Grouping {
 
 // Adds, drops and replaces one reference at a time, until none of those saves anything.
 fn search(sizes: Sizes, limit: ReferenceLimit) -> Choice {
+  claim result.references.size <= limit
+
   var best = with_best_addition(sizes, [])
   loop {
     size_before = best.size
@@ -36,7 +40,7 @@ fn search(sizes: Sizes, limit: ReferenceLimit) -> Choice {
     for reference in copy best.references {
       others = best.references.filter(other => other != reference)
       if not others.is_empty() { _ = best.improve(choice_of(sizes, others)) }
-      _ = best.improve(with_best_addition(sizes, others))
+      if others.size < limit { _ = best.improve(with_best_addition(sizes, others)) }
     }
 
     if best.size == size_before { return best }
@@ -56,6 +60,8 @@ fn choice_of(sizes: Sizes, references: [Size]) -> Choice {
 
 // If the best addition is already a reference, the choice only grows, so `improve` turns it down.
 fn with_best_addition(sizes: Sizes, references: [Size]) -> Choice {
+  claim result.references.size == references.size + 1
+
   current = town_sizes(sizes, references)
   totals = List.filled_by(sizes.tables.size, added => {
     var total = sizes.tables[added]

@@ -1,7 +1,9 @@
 // These tests run the real main on a simulated machine.
+import json
 import server/scenarios {
   CommandResult, check_all_or_nothing, check_concurrent, read_file, run_command, write_file,
 }
+import ./timetable { clock_text, date_text }
 
 // Solo lacks 3 January, and its last maghrib is well away from the others.
 const approved_csv = """
@@ -63,6 +65,29 @@ test "build accounts for every change" with scenarios {
     expect read_file("out/towns.csv")
       == "town,reference,days,missing_days,ranges,exceptions,changed,most_earlier,most_later\n"
         + "Bogor,Bogor,5,0,2,0,0,0,0\nSolo,Bogor,4,1,2,1,1,0,1\n"
+  })
+}
+
+// Makes 20 days for 14 towns whose times each drift at their own pace, so no town suits another.
+fn unrelated_towns_csv() -> Text {
+  var text = "town,date,subuh,isya\n"
+  for town in 0..14 {
+    for day in 0..20 {
+      (subuh, isya) = (clock_text(240 + town * day), clock_text(1100 + town * day))
+      text.add("Town {town},{date_text(day)},{subuh},{isya}\n")
+    }
+  }
+
+  text
+}
+
+test "there are at most --max-references reference tables, or else 12" with scenarios {
+  (option, limit) = each(("--max-references 1", 1), ("--max-references 13", 13), ("", 12))
+  with_tool(() => {
+    write_file("unrelated.csv", unrelated_towns_csv())
+    expect run_command("build unrelated.csv -o out {option}").exit_code == 0
+    saved = json.decode<Dataset>(read_file("out/dataset.json") else panic("it was built"))
+    expect saved.references.size == limit
   })
 }
 

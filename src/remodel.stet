@@ -12,6 +12,7 @@ import ./tolerance { Tolerance, window }
 pub fn remodel(approved: Approved, tolerances: [Tolerance], limit: ReferenceLimit) -> Dataset {
   require approved.tables.all(table => table.has_kinds(tolerances.size))
   claim result.kinds == approved.kinds and result.towns.size == approved.tables.size
+  claim result.references.size <= limit
   claim every reference in result.references { approved.tables.has(reference) }
   claim every at, town in result.towns {
     table = approved.tables[at]
