@@ -29,6 +29,93 @@ test "the account lists each changed time once, and nothing else" (world: World)
   expect rows_below_header(Account.new(approved, remodeled).changes_csv()) == expected
 }
 
+// Worlds are so small that a second reference seldom pays, so each half is remodeled by itself.
+fn with_two_references(world: World) -> Dataset {
+  Approved { kinds, tables } = world.approved()
+  var joined = Dataset { kinds, references: [], towns: [] }
+  for half in tables.chunks(2) {
+    part = remodel(Approved { kinds, tables: half }, world.tolerances(), 1)
+    joined.towns.append(part.towns.map(town => Town { ..town, reference: joined.references.size }))
+    joined.references.extend(part.references)
+  }
+
+  joined
+}
+
+test "each town's changes are measured from its own table and reference" (world: World) {
+  approved = world.approved()
+  remodeled = with_two_references(world)
+
+  var expected = List<Text>()
+  for at, town in remodeled.towns {
+    for day, times in approved.tables[at].days {
+      for kind, minute in times {
+        shown = town.time_on(remodeled.references[at / 2], day, kind) else panic("lost")
+        if shown == minute { continue }
+        place = "{town.name}|{date_text(day)}|{approved.kinds[kind]}"
+        expected.push("{place}|{clock_text(minute)}|{clock_text(shown)}")
+      }
+    }
+  }
+
+  listed = rows_below_header(Account.new(approved, remodeled).changes_csv())
+  expect listed.map(row => row[..5].join("|")) == expected
+}
+
+test "exceptions are listed by town, by date and in the order of the day" (world: World) {
+  approved = world.approved()
+  remodeled = with_two_references(world)
+
+  var expected = List<List<Text>>()
+  for at, town in remodeled.towns {
+    for day, times in approved.tables[at].days {
+      for kind, minute in times {
+        adjustment = town.adjustments[kind]
+        if not adjustment.exceptions.has(day) { continue }
+        reason = match offset_time(remodeled.references[at / 2], adjustment.offsets, day, kind) {
+          none => "the reference lacks this day"
+          some(missed) if missed < minute => "the offset is {minute - missed} min too early"
+          some(missed) => "the offset is {missed - minute} min too late"
+        }
+
+        expected.push([town.name, date_text(day), approved.kinds[kind], clock_text(minute), reason])
+      }
+    }
+  }
+
+  expect rows_below_header(Account.new(approved, remodeled).exceptions_csv()) == expected
+}
+
+test "each town has its own reference and its own totals" (world: World) {
+  approved = world.approved()
+  remodeled = with_two_references(world)
+  all_days = approved.tables.flat_map(table => table.days.keys())
+  period = (all_days.max() else 0) - (all_days.min() else 0) + 1
+
+  var expected = List<Text>()
+  for at, town in remodeled.towns {
+    days = approved.tables[at].days
+    reference = remodeled.references[at / 2]
+    var ranges = 0, exceptions = 0, changed = 0, most_earlier = 0, most_later = 0
+    for kind, adjustment in town.adjustments {
+      ranges += adjustment.offsets.size
+      for day, times in days {
+        shift = (town.time_on(reference, day, kind) else panic("lost")) - times[kind]
+        exceptions += Int(adjustment.exceptions.has(day))
+        changed += Int(shift != 0)
+        most_earlier = max(most_earlier, -shift)
+        most_later = max(most_later, shift)
+      }
+    }
+
+    counts = [days.size, period - days.size, ranges, exceptions, changed, most_earlier, most_later]
+    expected.push("{town.name}|{reference.town}|{counts.map(count => "{count}").join("|")}")
+  }
+
+  listed = rows_below_header(Account.new(approved, remodeled).towns_csv())
+  expect listed.map(row => row.join("|")) == expected
+}
+
 test "an exception gives its reason, and a town's name can't run as a formula" {
   approved = Approved {
     kinds: ["subuh"],

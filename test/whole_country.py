@@ -3,6 +3,7 @@
 
 The dataset is read here as README.md describes it, with none of the program's code.
 """
+import collections
 import csv
 import datetime
 import json
@@ -41,8 +42,17 @@ def approved_rows():
     return rows
 
 
+def read_dataset(folder):
+    return json.loads(pathlib.Path(folder, "dataset.json").read_text())
+
+
+def rows_below_header(folder, name):
+    with open(pathlib.Path(folder, name), newline="") as file:
+        return list(csv.reader(file))[1:]
+
+
 def shown_rows(folder):
-    dataset = json.loads(pathlib.Path(folder, "dataset.json").read_text())
+    dataset = read_dataset(folder)
     assert dataset["kinds"] == KINDS
     rows = {}
     for town in dataset["towns"]:
@@ -62,6 +72,48 @@ def shown_rows(folder):
     return rows
 
 
+def check_exceptions(folder, approved):
+    places = sorted(
+        (town["name"], EPOCH + datetime.timedelta(day), kind, minute)
+        for town in read_dataset(folder)["towns"]
+        for kind, adjustment in enumerate(town["adjustments"])
+        for day, minute in adjustment["exceptions"]
+    )
+    assert places
+    assert all(approved[town, date][kind] == minute for town, date, kind, minute in places)
+    assert [row[:4] for row in rows_below_header(folder, "exceptions.csv")] == [
+        [town, str(date), KINDS[kind], clock(minute)] for town, date, kind, minute in places
+    ]
+
+
+def check_towns(folder, approved, shown, summary):
+    dataset = read_dataset(folder)
+    assert 1 < len(dataset["references"]) <= 12
+    shifts = collections.defaultdict(list)
+    for (town, date), day in approved.items():
+        shifts[town] += [now - was for was, now in zip(day, shown[town, date])]
+
+    expected = []
+    for town in dataset["towns"]:
+        name, reference = town["name"], dataset["references"][town["reference"]]["town"]
+        moved = [shift for shift in shifts[name] if shift != 0]
+        assert name != reference or not moved, name
+        days = len(shifts[name]) // len(KINDS)
+        ranges = sum(len(adjustment["offsets"]) for adjustment in town["adjustments"])
+        exceptions = sum(len(adjustment["exceptions"]) for adjustment in town["adjustments"])
+        changes = [len(moved), -min(moved + [0]), max(moved + [0])]
+        expected.append([name, reference, days, 365 - days, ranges, exceptions, *changes])
+
+    assert rows_below_header(folder, "towns.csv") == [list(map(str, row)) for row in expected]
+    assert summary.splitlines() == [
+        "Towns: 514",
+        f"Reference tables: {len(dataset['references'])}",
+        f"Offset ranges: {sum(row[4] for row in expected)}",
+        f"Exceptions: {sum(row[5] for row in expected)}",
+        f"Times changed: {sum(row[6] for row in expected)} of {len(approved) * len(KINDS)}",
+    ]
+
+
 approved = approved_rows()
 source = to_csv(approved)
 pathlib.Path("tables.csv").write_text(source)
@@ -74,7 +126,8 @@ assert shown_rows("exact") == approved
 assert run("expand", "exact/dataset.json") == source
 assert len(pathlib.Path("exact/changes.csv").read_text().splitlines()) == 1
 
-print(run("build", "tables.csv", "-t", "limits.csv", "-o", "compact"))
+summary = run("build", "tables.csv", "-t", "limits.csv", "-o", "compact")
+print(summary)
 shown = shown_rows("compact")
 assert shown.keys() == approved.keys()
 with open("compact/changes.csv", newline="") as file:
@@ -89,6 +142,10 @@ with open("compact/changes.csv", newline="") as file:
                 shift = [str(abs(now - was)), "earlier" if now < was else "later"]
                 assert next(account) == [town, str(date), kind, clock(was), clock(now), *shift]
     assert next(account, None) is None
+
+check_exceptions("compact", approved)
+check_towns("compact", approved, shown, summary)
+assert run("expand", "compact/dataset.json") == to_csv(shown)
 
 # Storing every time as an exception would keep all the rules, so the size is checked too.
 assert os.path.getsize("compact/dataset.json") < len(source) / 20
