@@ -9,17 +9,15 @@ pub fn Change.shift(self) -> Int { @shown - @approved }
 
 // Returns the changes by date, and then in the order of the day.
 pub fn find_changes(table: Timetable, town: Town, reference: Timetable) -> List<Change> {
-  claim every change in result { is_real(change, table, town, reference) }
-  claim every day, times in table.days {
-    every kind in 0..times.size {
-      town.time_on(reference, day, kind) == Int(times[kind])
-        or result.any(change => change.day == day and change.kind == kind)
-    }
-  }
+  claim are_the_changes(result, table, town, reference)
 
   var changes = List<Change>()
   for day, times in table.days {
+    invariant every change in changes { not _rest.has(change.day) }
+
     for kind, approved in times {
+      invariant every change in changes { change.day != day or change.kind < kind }
+
       shown = town.time_on(reference, day, kind) else panic("every approved time is shown")
       if shown != approved { changes.push(Change { day, kind, approved, shown }) }
     }
@@ -28,9 +26,30 @@ pub fn find_changes(table: Timetable, town: Town, reference: Timetable) -> List<
   changes
 }
 
+// Each time that changed is listed once, with its true values, and no other time is.
+pub spec fn are_the_changes(
+  changes: [Change],
+  table: Timetable,
+  town: Town,
+  reference: Timetable,
+) -> Bool {
+  changes.all(change => is_real(change, table, town, reference))
+    and misses_none(changes, table, town, reference)
+    and changes.all_distinct(change => (change.day, change.kind))
+}
+
 spec fn is_real(change: Change, table: Timetable, town: Town, reference: Timetable) -> Bool {
   table.days.get(change.day) is some(times)
     and times.get(change.kind) == change.approved
     and town.time_on(reference, change.day, change.kind) == Int(change.shown)
     and change.shown != change.approved
+}
+
+spec fn misses_none(changes: [Change], table: Timetable, town: Town, reference: Timetable) -> Bool {
+  every day, times in table.days {
+    every kind in 0..times.size {
+      town.time_on(reference, day, kind) == Int(times[kind])
+        or changes.any(change => change.day == day and change.kind == kind)
+    }
+  }
 }
