@@ -1,6 +1,6 @@
 // The publisher's account of a dataset, as three CSV files that go town by town.
 import csv
-import ./changes { Change, find_changes }
+import ./changes { Change, are_the_changes, find_changes }
 import ./dataset { Dataset, Town, offset_time }
 import ./timetable { Approved, Day, Timetable, clock_text, date_text }
 
@@ -8,12 +8,31 @@ import ./timetable { Approved, Day, Timetable, clock_text, date_text }
 pub type Account { dataset: read Dataset, changes: List<List<Change>> }
 
 pub fn Account.new(approved: Approved, dataset: Dataset) -> Account {
+  proved require has_same_towns(approved, dataset)
+  claim result.is_about(approved, dataset)
+
   changes = List.filled_by(dataset.towns.size, at => {
     town = dataset.towns[at]
     find_changes(approved.tables[at], town, dataset.references[town.reference])
   })
 
   Account { dataset, changes }
+}
+
+// Each town is paired with the changes from its own approved table, by its own reference.
+pub spec fn Account.is_about(self, approved: Approved, dataset: Dataset) -> Bool {
+  identical(@dataset, dataset)
+    and has_same_towns(approved, dataset)
+    and @changes.size == dataset.towns.size
+    and every at, town in dataset.towns {
+      dataset.references.get(town.reference) is some(reference)
+        and are_the_changes(@changes[at], approved.tables[at], town, reference)
+    }
+}
+
+spec fn has_same_towns(approved: Approved, dataset: Dataset) -> Bool {
+  dataset.towns.size == approved.tables.size
+    and every at, town in dataset.towns { town.name == approved.tables[at].town }
 }
 
 pub fn Account.summary(self) -> Text {
