@@ -1,11 +1,15 @@
 // The publisher's account of a dataset, as three CSV files that go town by town.
+part account_rules
+
 import csv
 import ./changes { Change, are_the_changes, find_changes }
 import ./dataset { Dataset, Town, offset_time }
+import ./report { Cells, Report, cells_of, has_rows }
 import ./timetable { Approved, Day, Timetable, clock_text, date_text }
 
 // `changes` has a list for each of the dataset's towns.
 pub type Account { dataset: read Dataset, changes: List<List<Change>> }
+  claim @changes.size == @dataset.towns.size
 
 pub fn Account.new(approved: Approved, dataset: Dataset) -> Account {
   proved require has_same_towns(approved, dataset)
@@ -17,22 +21,6 @@ pub fn Account.new(approved: Approved, dataset: Dataset) -> Account {
   })
 
   Account { dataset, changes }
-}
-
-// Each town is paired with the changes from its own approved table, by its own reference.
-pub spec fn Account.is_about(self, approved: Approved, dataset: Dataset) -> Bool {
-  identical(@dataset, dataset)
-    and has_same_towns(approved, dataset)
-    and @changes.size == dataset.towns.size
-    and every at, town in dataset.towns {
-      dataset.references.get(town.reference) is some(reference)
-        and are_the_changes(@changes[at], approved.tables[at], town, reference)
-    }
-}
-
-spec fn has_same_towns(approved: Approved, dataset: Dataset) -> Bool {
-  dataset.towns.size == approved.tables.size
-    and every at, town in dataset.towns { town.name == approved.tables[at].town }
 }
 
 pub fn Account.summary(self) -> Text {
@@ -47,12 +35,23 @@ pub fn Account.summary(self) -> Text {
     """
 }
 
+const changes_header: List<Text> = [
+  "town", "date", "time", "approved", "shown", "minutes", "direction",
+]
+
 // Has a row for each time that isn't shown as it was approved.
 pub fn Account.changes_csv(self) -> Text {
-  var out = start_csv(["town", "date", "time", "approved", "shown", "minutes", "direction"])
+  claim @is_changes_csv(result)
+
+  var out = Report.new(changes_header)
   for at, town in @dataset.towns {
-    for change in @changes[at] {
-      out.write_row([
+    invariant out.rows() == @change_rows(at)
+
+    for done, change in @changes[at] {
+      invariant out.rows()
+        == @change_rows(at) + @changes[at][..done].map(each => @change_row(town, each))
+
+      out.add([
         town.name,
         date_text(change.day),
         @dataset.kinds[change.kind],
@@ -64,7 +63,7 @@ pub fn Account.changes_csv(self) -> Text {
     }
   }
 
-  out.take_text()
+  out.finish()
 }
 
 // Has a row for each time that the dataset stores outright.

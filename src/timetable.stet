@@ -33,10 +33,16 @@ pub fn parse_minute(text: Str) -> Minute? {
 }
 
 pub fn clock_text(minute: Minute) -> Text {
+  claim parse_minute(result) == minute
+
   "{(minute / 60).zero_pad(2)}:{(minute % 60).zero_pad(2)}"
 }
 
-pub fn date_text(day: Day) -> Text { "{time.Date.from_day_number(day)}" }
+pub fn date_text(day: Day) -> Text {
+  claim time.Date.parse(result) is some(date) and date.day_number() == day
+
+  "{time.Date.from_day_number(day)}"
+}
 
 expect parse_minute("04:31") == 271
 expect parse_minute("4:31") == 271

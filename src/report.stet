@@ -1,0 +1,56 @@
+// Writes a CSV file, and keeps track of its rows for the proofs.
+import csv
+
+// A row's cells, as a proof sees them.
+pub type Cells = List<List<u8>>
+
+pub spec fn cells_of(row: [Text]) -> Cells { row.map(cell => cell.bytes) }
+
+pub type Report { out: csv.Writer, written: ProofOnly<List<List<Text>>> }
+  claim @out.separator_byte() == ',' and @out.escapes_formulas() and @out.is_between_rows()
+  claim csv.has_valid_row_sizes(@written)
+  claim csv.is_written_table(@out.pending_text(), @written, ',', true)
+
+pub spec fn Report.rows(self) -> List<Cells> { @written.map(row => cells_of(row)) }
+
+pub fn Report.new(header: [Text]) -> Report {
+  require header.size > 0
+  claim result.rows() == [cells_of(header)]
+
+  var report = Report { out: csv.Writer.for_people(',', line_ending: :lf), written: proof_only([]) }
+  report.add(header)
+  report
+}
+
+pub fn Report.add(edit self, row: [Text]) {
+  require row.size > 0
+  claim @rows() == (old self).rows() + [cells_of(row)]
+
+  spec before = @out
+  @out.write_row(row)
+  proof csv.written_table_grows(
+    @out.pending_text(),
+    before.pending_text(),
+    @written + [row],
+    @written.size,
+    @out,
+  )
+  @written = proof_only(@written + [row])
+}
+
+pub fn Report.finish(take self) -> Text {
+  claim has_rows(result, (old self).rows())
+
+  proof csv.written_table_reads_back(@out.pending_text(), @written, ',', true)
+  @out.take_text()
+}
+
+// The text is valid CSV with just these rows, once any ' that guards against a formula is removed.
+pub spec fn has_rows(text: [u8], rows: [Cells]) -> Bool {
+  found = csv.table_of(text, ',')
+  csv.is_table(text, ',', Size.largest()) and found.size == rows.size and every at, row in rows {
+    found[at].size == row.size and every column, cell in row {
+      is_utf8(cell) and csv.reads_back_as(found[at][column], cell, true)
+    }
+  }
+}
