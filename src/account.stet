@@ -1,11 +1,21 @@
 // The publisher's account of a dataset, as three CSV files that go town by town.
 part account_rules
 
-import csv
 import ./changes { Change, are_the_changes, find_changes }
 import ./dataset { Dataset, Town, offset_time }
 import ./report { Cells, Report, cells_of, has_rows }
 import ./timetable { Approved, Day, Timetable, clock_text, date_text }
+
+const changes_header: List<Text> = [
+  "town", "date", "time", "approved", "shown", "minutes", "direction",
+]
+
+const exceptions_header: List<Text> = ["town", "date", "time", "shown", "reason"]
+
+const towns_header: List<Text> = [
+  "town", "reference", "days", "missing_days", "ranges", "exceptions", "changed", "most_earlier",
+  "most_later",
+]
 
 // `changes` has a list for each of the dataset's towns.
 pub type Account { dataset: read Dataset, changes: List<List<Change>> }
@@ -34,10 +44,6 @@ pub fn Account.summary(self) -> Text {
     Times changed: {@changes.sum(list => list.size)} of {time_count}
     """
 }
-
-const changes_header: List<Text> = [
-  "town", "date", "time", "approved", "shown", "minutes", "direction",
-]
 
 // Has a row for each time that isn't shown as it was approved.
 pub fn Account.changes_csv(self) -> Text {
@@ -68,12 +74,20 @@ pub fn Account.changes_csv(self) -> Text {
 
 // Has a row for each time that the dataset stores outright.
 pub fn Account.exceptions_csv(self) -> Text {
-  var out = start_csv(["town", "date", "time", "shown", "reason"])
-  for town in @dataset.towns {
+  claim @is_exceptions_csv(result)
+
+  var out = Report.new(exceptions_header)
+  for at, town in @dataset.towns {
+    invariant out.rows() == @exception_rows(at)
+
     reference = @dataset.references[town.reference]
-    for (day, kind) in exception_places(town) {
+    places = exception_places(town)
+    for done, (day, kind) in places {
+      invariant out.rows()
+        == @exception_rows(at) + places[..done].map(place => @exception_row(town, place))
+
       minute = town.adjustments[kind].exceptions[day]
-      out.write_row([
+      out.add([
         town.name,
         date_text(day),
         @dataset.kinds[kind],
@@ -83,47 +97,44 @@ pub fn Account.exceptions_csv(self) -> Text {
     }
   }
 
-  out.take_text()
+  out.finish()
 }
 
 // Has a row for each town, whether or not it changed.
 pub fn Account.towns_csv(self) -> Text {
-  var out = start_csv([
-    "town", "reference", "days", "missing_days", "ranges", "exceptions", "changed", "most_earlier",
-    "most_later",
-  ])
+  claim @is_towns_csv(result)
+
+  var out = Report.new(towns_header)
   all_days = period_size(@dataset.towns)
   for at, town in @dataset.towns {
+    invariant out.rows() == @town_rows(at)
+
     shifts = @changes[at].map(change => change.shift())
-    counts = [
-      day_count(town),
-      all_days - day_count(town),
-      range_count(town),
-      exception_count(town),
-      shifts.size,
-      max(-(shifts.min() else 0), 0),
-      max(shifts.max() else 0, 0),
-    ]
-    out.write_cell(town.name)
-    out.write_cell(@dataset.references[town.reference].town)
-    for count in counts { out.write_cell("{count}") }
-    out.end_row()
+    out.add([
+      town.name,
+      @dataset.references[town.reference].town,
+      "{day_count(town)}",
+      "{all_days - day_count(town)}",
+      "{range_count(town)}",
+      "{exception_count(town)}",
+      "{shifts.size}",
+      "{max(-(shifts.min() else 0), 0)}",
+      "{max(shifts.max() else 0, 0)}",
+    ])
   }
 
-  out.take_text()
-}
-
-fn start_csv(header: [Text]) -> csv.Writer {
-  var out = csv.Writer.for_people(',', line_ending: :lf)
-  out.write_row(header)
-  out
+  out.finish()
 }
 
 // Returns the day and the kind of each exception, in order.
 fn exception_places(town: Town) -> List<(Day, Size)> {
+  claim result == ordered_places(town)
+
   var places = List<(Day, Size)>()
   for kind, adjustment in town.adjustments {
-    for day, _ in adjustment.exceptions { places.push((day, kind)) }
+    invariant places == places_in(town, kind)
+
+    places.append(adjustment.exceptions.keys().map(day => (day, kind)))
   }
 
   places.sorted()

@@ -1,3 +1,4 @@
+import csv
 import json
 import ./remodel { remodel }
 import ./worlds { World }

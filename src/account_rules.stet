@@ -40,3 +40,69 @@ spec fn Account.change_row(self, town: Town, change: Change) -> Cells {
     if change.shown < change.approved { "earlier" } else { "later" },
   ]
 }
+
+// Below its header, the file has a row for each exception, by town, date and kind, and no other
+// row.
+pub spec fn Account.is_exceptions_csv(self, text: [u8]) -> Bool {
+  has_rows(text, @exception_rows(@dataset.towns.size))
+}
+
+spec fn Account.exception_rows(self, count: Int) -> List<Cells> {
+  town = @dataset.towns.get(count - 1) else return [cells_of(exceptions_header)]
+  @exception_rows(count - 1) + ordered_places(town).map(place => @exception_row(town, place))
+}
+
+spec fn ordered_places(town: Town) -> List<(Day, Size)> {
+  places = places_in(town, town.adjustments.size)
+  if places.size > Size.max_items() { return [] }  // No real list is this long.
+  places.sorted()
+}
+
+// Returns the day and the kind of each exception in the first `count` kinds.
+spec fn places_in(town: Town, count: Int) -> List<(Day, Size)> {
+  adjustment = town.adjustments.get(count - 1) else return []
+  places_in(town, count - 1) + adjustment.exceptions.keys().map(day => (day, count - 1))
+}
+
+spec fn Account.exception_row(self, town: Town, place: (Day, Size)) -> Cells {
+  (day, kind) = place
+  adjustment = town.adjustments.get(kind) else return []
+  minute = adjustment.exceptions.get(day) else return []
+  reference = @dataset.references.get(town.reference) else return []
+  reason: List<u8> = match offset_time(reference, adjustment.offsets, day, kind) {
+    none => "the reference lacks this day"
+    some(missed) if missed < minute =>
+      "the offset is " + signed_decimal(minute - missed) + " min too early"
+    some(missed) => "the offset is " + signed_decimal(missed - minute) + " min too late"
+  }
+
+  [town.name, date_text(day), @dataset.kinds.get(kind) else "", clock_text(minute), reason]
+}
+
+// Below its header, the file has a row for each town, with its own reference and its own totals.
+pub spec fn Account.is_towns_csv(self, text: [u8]) -> Bool {
+  has_rows(text, @town_rows(@dataset.towns.size))
+}
+
+spec fn Account.town_rows(self, count: Int) -> List<Cells> {
+  (some(town), some(changes)) =
+    (@dataset.towns.get(count - 1), @changes.get(count - 1)) else return [cells_of(towns_header)]
+  @town_rows(count - 1) + [@town_row(town, changes)]
+}
+
+spec fn Account.town_row(self, town: Town, changes: [Change]) -> Cells {
+  reference = @dataset.references.get(town.reference) else return []
+  days = town.spans.sum(span => span.1 - span.0 + 1)
+  shifts = changes.map(change => change.shown - change.approved)
+  [
+    town.name,
+    reference.town,
+    signed_decimal(days),
+    signed_decimal(period_size(@dataset.towns) - days),
+    signed_decimal(town.adjustments.sum(adjustment => adjustment.offsets.size)),
+    signed_decimal(town.adjustments.sum(adjustment => adjustment.exceptions.size)),
+    signed_decimal(changes.size),
+    signed_decimal(max(-(shifts.min() else 0), 0)),
+    signed_decimal(max(shifts.max() else 0, 0)),
+  ]
+}
