@@ -3,7 +3,8 @@ part account_rules
 
 import ./changes { Change, are_the_changes, find_changes }
 import ./dataset { Dataset, Town, offset_time }
-import ./report { Cells, Report, cells_of, has_rows }
+import ./report { Report, has_rows }
+import ./sheet { Cells, cells_of }
 import ./timetable { Approved, Day, Timetable, clock_text, date_text }
 
 const changes_header: List<Text> = [

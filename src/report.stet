@@ -1,10 +1,6 @@
 // Writes a CSV file, and keeps track of its rows for the proofs.
 import csv
-
-// A row's cells, as a proof sees them.
-pub type Cells = List<List<u8>>
-
-pub spec fn cells_of(row: [Text]) -> Cells { row.map(cell => cell.bytes) }
+import ./sheet { Cells, cells_of }
 
 pub type Report { out: csv.Writer, written: ProofOnly<List<List<Text>>> }
   claim @out.separator_byte() == ',' and @out.escapes_formulas() and @out.is_between_rows()

@@ -12,8 +12,13 @@ pub fn Row.mistake(self, message: Str) -> Mistake { Mistake { line: @line, messa
 
 // Every row that this gives has as many cells as the header.
 pub type Sheet { pub readonly header: Row, reader: csv.Reader }
+  claim not @reader.is_exact()
 
 pub fn open(text: Str) -> Sheet {
+  claim if succeeds {
+    rows_in(text) == [cells_of(result.header.cells)] + result.remaining()
+  }
+
   // A spreadsheet that's set to Indonesian separates cells with semicolons.
   var reader = csv.reader(text, csv.guess_separator(text))
   header = next_row(edit reader) else fail Mistake { line: 1, message: "the file is empty" }
@@ -21,6 +26,10 @@ pub fn open(text: Str) -> Sheet {
 }
 
 pub fn Sheet.next(edit self) -> Row? {
+  claim @header == old @header
+  claim if succeeds { is_next(result, (old self).remaining(), @remaining()) }
+  claim if succeeds and result is some(row) { row.cells.size == @header.cells.size }
+
   row = try next_row(edit @reader)
   if row.cells.size != @header.cells.size {
     fail row.mistake("expected {@header.cells.size} cells, but found {row.cells.size}")
@@ -31,10 +40,58 @@ pub fn Sheet.next(edit self) -> Row? {
 
 // Skips the rows of empty cells that spreadsheets leave behind.
 fn next_row(edit reader: csv.Reader) -> Row? {
+  proved require not reader.is_exact()
+  claim not reader.is_exact()
+  claim if succeeds { is_next(result, rows_left(old reader), rows_left(reader)) }
+
   loop {
+    invariant not reader.is_exact() and rows_left(reader) == rows_left(old reader)
+
+    spec before = csv.table_of(reader.remaining(), reader.separator_byte())
     has_row = reader.next() catch e { fail Mistake { line: e.line, message: "{e.kind.message()}" } }
     if not has_row { return none }
     cells = reader.row.map(cell => copy unicode.trim(cell))
+    spec after = csv.table_of(reader.remaining(), reader.separator_byte())
+    prove before == [before[0]] + after
+    prove cells_of(reader.row) == before[0]
+    prove cells_of(cells) == before[0].map(cell => trimmed(cell))
+    proof tidied_by_row(before[0], after)
+    prove cells.any(cell => not cell.is_empty()) == cells_of(cells).any(cell => cell.size > 0)
     if cells.any(cell => not cell.is_empty()) { return Row { line: reader.line, cells } }
   }
+}
+
+// A row's cells, as a proof sees them.
+pub type Cells = List<List<u8>>
+
+pub spec fn cells_of(row: [Text]) -> Cells { row.map(cell => cell.bytes) }
+
+// Returns a file's rows, header first, without the spaces around cells or the rows of empty cells.
+pub spec fn rows_in(text: Str) -> List<Cells> {
+  tidied(csv.table_of(csv.without_bom(text, true), csv.guess_separator(text)))
+}
+
+// Returns the rows that `next` has yet to give.
+pub spec fn Sheet.remaining(self) -> List<Cells> { rows_left(@reader) }
+
+spec fn rows_left(reader: csv.Reader) -> List<Cells> {
+  tidied(csv.table_of(reader.remaining(), reader.separator_byte()))
+}
+
+spec fn is_next(row: Row?, before: [Cells], after: [Cells]) -> Bool {
+  if row is some(next) { before == [cells_of(next.cells)] + after } else { before.size == 0 }
+}
+
+spec fn tidied(rows: [Cells]) -> List<Cells> {
+  rows.map(row => row.map(cell => trimmed(cell))).filter(row => row.any(cell => cell.size > 0))
+}
+
+spec fn trimmed(cell: [u8]) -> List<u8> {
+  if cell.size <= Size.max_items() and is_utf8(cell) { unicode.trim(cell) } else { cell }
+}
+
+proof fn tidied_by_row(first: Cells, rest: [Cells]) {
+  spec row = first.map(cell => trimmed(cell))
+  claim tidied([first] + rest)
+    == if row.any(cell => cell.size > 0) { [row] + tidied(rest) } else { tidied(rest) }
 }
