@@ -71,6 +71,11 @@ pub spec fn rows_in(text: Str) -> List<Cells> {
   tidied(csv.table_of(csv.without_bom(text, true), csv.guess_separator(text)))
 }
 
+// Returns a name as it's compared, whatever its case.
+pub spec fn key_of(cell: [u8]) -> List<u8> {
+  if cell.size <= Size.max_items() and is_utf8(cell) { unicode.name_key(cell) } else { cell }
+}
+
 // Returns the rows that `next` has yet to give.
 pub spec fn Sheet.remaining(self) -> List<Cells> { rows_left(@reader) }
 
