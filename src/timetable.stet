@@ -24,6 +24,8 @@ pub data Approved { kinds: List<Text>, tables: List<Timetable> }
 
 // Reads a time such as 04:31 or 4:31.
 pub fn parse_minute(text: Str) -> Minute? {
+  claim result == minute_in(text)
+
   (hour_text, some(minute_text)) = text.cut(':') else return none
   if hour_text.size > 2 or minute_text.size != 2 { return none }
   hour = try hour_text.parse_digits(10)
@@ -32,14 +34,26 @@ pub fn parse_minute(text: Str) -> Minute? {
   Int(hour) * 60 + Int(minute)
 }
 
+// Returns the time that a text spells as H:MM or HH:MM, on a 24-hour clock.
+pub spec fn minute_in(text: [u8]) -> Int? {
+  if not 4 <= text.size <= 5 or text[text.size - 3] != ':' { return none }
+  (hours, minutes) = (text[..text.size - 3], text[text.size - 2..])
+  if not (hours + minutes).all(byte => '0' <= byte <= '9') { return none }
+  (hour, minute) = (value_of_digits(hours, 10), value_of_digits(minutes, 10))
+  if hour < 24 and minute < 60 { 60 * hour + minute } else { none }
+}
+
+// Returns the day that a text spells as YYYY-MM-DD.
+pub spec fn day_in(text: [u8]) -> Int? { time.epoch_day(try time.parsed_date(text)) }
+
 pub fn clock_text(minute: Minute) -> Text {
-  claim parse_minute(result) == minute
+  claim minute_in(result) == Int(minute)
 
   "{(minute / 60).zero_pad(2)}:{(minute % 60).zero_pad(2)}"
 }
 
 pub fn date_text(day: Day) -> Text {
-  claim time.Date.parse(result) is some(date) and date.day_number() == day
+  claim day_in(result) == Int(day)
 
   "{time.Date.from_day_number(day)}"
 }
