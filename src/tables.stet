@@ -1,15 +1,35 @@
 // Reads the approved tables. Each row has a town, a date and that day's times, earliest first.
+part tables_rules
+
 import time
 import unicode
-import ./sheet { Row }
-import ./timetable { Approved, Day, Minute, Times, Timetable, parse_minute }
+import ./sheet { Cells, Row, cells_of, key_of, rows_in }
+import ./timetable { Approved, Day, Minute, Times, Timetable, day_in, minute_in, parse_minute }
 
 // The rows of all the files so far. Tables are found by the `name_key` of their town.
-pub type Collector { kinds: List<Text>, tables: Map<Text, Timetable> }
+pub type Collector {
+  pub readonly kinds: List<Text>,
+  tables: Map<Text, Timetable>,
+  pub readonly rows: ProofOnly<List<Cells>>,
+}
+  claim every key, table in @tables { key == key_of(table.town) and is_from(table, @rows) }
+  claim every row in @rows {
+    any _, table in @tables { has_row(table, row) }
+  }
 
-pub fn Collector.new() -> Collector { Collector { kinds: [], tables: Map() } }
+pub fn Collector.new() -> Collector {
+  claim result.kinds == [] and result.rows == []
+
+  Collector { kinds: [], tables: Map(), rows: proof_only([]) }
+}
 
 pub fn Collector.add_file(edit self, text: Str) {
+  claim if succeeds {
+    has_header(text, @kinds) and @rows == old @rows + rows_in(text)[1..]
+  }
+
+  claim old @kinds == [] or @kinds == old @kinds
+
   var file = sheet.open(text)
   kinds = read_kinds(file.header)
   if not @kinds.is_empty() and kinds != @kinds {
@@ -19,7 +39,13 @@ pub fn Collector.add_file(edit self, text: Str) {
   @kinds = kinds
 
   var is_empty = true
+  spec (header, names) = (file.header, @kinds)
+  spec var done = List<Cells>()
   while file.next() is some(row) {
+    invariant file.header == header and @kinds == names and @rows == old @rows + done
+    invariant rows_in(text) == [cells_of(header.cells)] + done + file.remaining()
+
+    spec done = done + [cells_of(row.cells)]
     @add_row(row)
     is_empty = false
   }
@@ -31,20 +57,31 @@ pub fn Collector.add_file(edit self, text: Str) {
 
 // Sorts the towns by name and their days by date, so that the order of the input doesn't matter.
 pub fn Collector.finish(self) -> Approved {
-  var tables = List<Timetable>()
-  for _, table in @tables {
-    entries = table.days.entry_list().sorted_by(entry => entry.key)
-    tables.push(Timetable {
-      town: table.town,
-      days: Map.of(entries, entry => (entry.key, entry.value)),
-    })
-  }
+  claim result.kinds == @kinds and are_the_tables(result.tables, @rows)
+  claim are_in_order(result.tables)
 
+  var tables = @tables.map((_, table) => by_date(table))
+  prove tables.all(table => is_from(table, @rows))
+  prove @rows.all(row => tables.any(table => has_row(table, row)))
+  prove tables.all_distinct(table => key_of(table.town))
   tables.sort_by(table => table.town[..])
   Approved { kinds: @kinds, tables }
 }
 
+fn by_date(table: Timetable) -> Timetable {
+  claim result.town == table.town and result.days.size == table.days.size
+  claim every day, times in table.days { result.days.get(day) == times }
+  claim every day, times in result.days { table.days.get(day) == times }
+  claim result.days.keys().is_sorted()
+
+  entries = table.days.entry_list().sorted_by(entry => entry.key)
+  Timetable { town: table.town, days: Map.of(entries, entry => (entry.key, entry.value)) }
+}
+
 fn Collector.add_row(edit self, row: Row) {
+  claim @kinds == old @kinds
+  claim if succeeds { @rows == old @rows + [cells_of(row.cells)] }
+
   town = row.cells[0]
   if town.is_empty() { fail row.mistake("the town is blank") }
   date = time.Date.parse(row.cells[1])
@@ -62,9 +99,12 @@ fn Collector.add_row(edit self, row: Row) {
 
   if table.days.has(date.day_number()) { fail row.mistake("{town} already has a row for {date}") }
   table.days[date.day_number()] = times
+  @rows = proof_only(@rows + [cells_of(row.cells)])
 }
 
 fn read_kinds(header: Row) -> List<Text> {
+  claim if succeeds { names_kinds(cells_of(header.cells), result) }
+
   names = header.cells.map(cell => unicode.name_key(cell))
   if names is not ["town", "date", _, ..] {
     fail header.mistake("the header must be town, date and then the name of each time")
@@ -80,6 +120,8 @@ fn read_kinds(header: Row) -> List<Text> {
 }
 
 fn read_times(row: Row, kinds: [Text]) -> Times {
+  claim if succeeds { has_times(cells_of(row.cells), result) }
+
   var times = List<Minute>()
   for kind, cell in row.cells[2..] {
     minute = parse_minute(cell)
