@@ -47,20 +47,50 @@ fn bad_file(file: cli.File, mistake: sheet.Mistake) -> Failure {
 }
 
 fn read_text(file: cli.File) -> Text {
+  claim if succeeds {
+    any io.read_text(path, _) returned text { path == file.path() and text == result }
+  }
+
   io.read_text(file.path()) catch e { fail Failure.file_trouble(e.unquoted()) }
 }
 
 fn read_tables(files: [cli.File]) -> Approved {
+  claim before read_text(file) { files.get(read_text.calls.size) == file }
+  claim if succeeds {
+    texts_read().size == files.size and tables.is_read_from(result, texts_read())
+  }
+
   var collector = tables.Collector.new()
-  for file in files {
+  for at, file in files {
+    invariant read_text.calls.size == at
+    invariant collector.has_read(texts_read())
+
+    spec texts = texts_read()
     text = read_text(file)
+    prove texts_read() == texts + [text]
     collector.add_file(text) catch e { fail bad_file(file, e) }
+
+    // Without these steps, the proof takes a long search.
+    prove texts_read().last() == text and texts_read()[..texts.size] == texts
+    prove collector.rows == tables.rows_below_headers(texts_read())
   }
 
   collector.finish()
 }
 
+spec fn texts_read() -> List<Text> { read_text.calls.map(call => call.result else "") }
+
 fn read_tolerances(given: cli.File?, kinds: [Text]) -> List<Tolerance> {
+  claim if succeeds and given is none {
+    result.size == kinds.size and result.all(each => each.earlier == 0 and each.later == 0)
+  }
+
+  claim if succeeds and given is some(file) {
+    any read_text(named) returned text {
+      named == file and tolerance.are_read_from(result, text, kinds)
+    }
+  }
+
   file = given else return kinds.map(_ => Tolerance {})
   text = read_text(file)
   tolerance.read(text, kinds) catch e { fail bad_file(file, e) }

@@ -1,8 +1,25 @@
 // What it means for tables to be read rightly. Only the claims use these.
 part of tables
 
+// The approved tables are just what the files say.
+pub spec fn is_read_from(approved: Approved, texts: [Text]) -> Bool {
+  texts.all(text => has_header(text, approved.kinds))
+    and are_the_tables(approved.tables, rows_below_headers(texts))
+    and are_in_order(approved.tables)
+}
+
+pub spec fn Collector.has_read(self, texts: [Text]) -> Bool {
+  texts.all(text => has_header(text, @kinds)) and @rows == rows_below_headers(texts)
+}
+
+pub spec fn rows_below_headers(texts: [Text]) -> List<Cells> {
+  last = texts.last() else return []
+  rows = rows_in(last)
+  rows_below_headers(texts[..texts.size - 1]) + rows[min(rows.size, 1)..]
+}
+
 // The file's columns are town, date and then these kinds, in this order.
-pub spec fn has_header(text: Str, kinds: [Text]) -> Bool {
+spec fn has_header(text: Str, kinds: [Text]) -> Bool {
   rows_in(text).size > 0 and names_kinds(rows_in(text)[0], kinds)
 }
 
@@ -15,14 +32,14 @@ spec fn names_kinds(header: Cells, kinds: [Text]) -> Bool {
 }
 
 // Each row is in its own town's one table, and the tables have nothing else.
-pub spec fn are_the_tables(tables: [Timetable], rows: [Cells]) -> Bool {
+spec fn are_the_tables(tables: [Timetable], rows: [Cells]) -> Bool {
   rows.all(row => tables.any(table => has_row(table, row)))
     and tables.all(table => is_from(table, rows))
     and tables.all_distinct(table => key_of(table.town))
 }
 
 // The towns are sorted by name, and each one's days by date.
-pub spec fn are_in_order(tables: [Timetable]) -> Bool {
+spec fn are_in_order(tables: [Timetable]) -> Bool {
   tables.all(table => table.days.keys().is_sorted())
     and every at in 1..tables.size { tables[at - 1].town <= tables[at].town }
 }
