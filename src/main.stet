@@ -2,12 +2,14 @@
 import cli
 import file_trees
 import io
+import json
 import system
 import ./account { Account }
 import ./dataset { Dataset }
 import ./expand
 import ./grouping { ReferenceLimit }
 import ./remodel { remodel }
+import ./rules { keeps_every_rule }
 import ./sheet
 import ./tables
 import ./timetable { Approved }
@@ -41,6 +43,10 @@ Build is cli.Cli {
 
 // The ways that a run can fail. Each holds the message for the user.
 type Failure = bad_input(Text) | file_trouble(Text)
+
+// The claims on `build` and `save` cover all that's ever written.
+claim never uses files except [read_text, save]
+claim never uses save except [build]
 
 fn bad_file(file: cli.File, mistake: sheet.Mistake) -> Failure {
   :bad_input("{file}:{mistake.line}: {mistake.message}")
@@ -98,6 +104,18 @@ fn read_tolerances(given: cli.File?, kinds: [Text]) -> List<Tolerance> {
 
 // The folder appears whole or not at all, and never replaces one that has anything in it.
 fn save(out: Path, remodeled: Dataset, account: Account) {
+  claim never uses files except [file_trees.save_tree_with, add_file]
+  claim before file_trees.save_tree_with(to, options, _) {
+    to == out and not options.replace_target
+  }
+
+  claim before add_file(_, name, text) {
+    (name == "dataset.json" and json.try_decode<Dataset>(text) == remodeled)
+      or (name == "changes.csv" and account.is_changes_csv(text))
+      or (name == "exceptions.csv" and account.is_exceptions_csv(text))
+      or (name == "towns.csv" and account.is_towns_csv(text))
+  }
+
   options = system.TreeOptions {
     max_total_bytes: Size.largest(),
     mode: 0o666,
@@ -105,14 +123,37 @@ fn save(out: Path, remodeled: Dataset, account: Account) {
   }
 
   file_trees.save_tree_with(out, options, (edit folder) => {
-    folder.add_file("dataset.json", fill: add => add(remodeled.to_json()))
-    folder.add_file("changes.csv", fill: add => add(account.changes_csv()))
-    folder.add_file("exceptions.csv", fill: add => add(account.exceptions_csv()))
-    folder.add_file("towns.csv", fill: add => add(account.towns_csv()))
+    add_file(edit folder, "dataset.json", remodeled.to_json())
+    add_file(edit folder, "changes.csv", account.changes_csv())
+    add_file(edit folder, "exceptions.csv", account.exceptions_csv())
+    add_file(edit folder, "towns.csv", account.towns_csv())
   })
 }
 
+fn add_file(edit folder: file_trees.TreeWriter, name: Str, text: Str) {
+  folder.add_file(name, fill: add => add(text))
+}
+
 fn build(files: [cli.File], options: Build) {
+  // What's saved keeps the rules for these files and options, and its account is about it.
+  claim before save(out, saved, _) {
+    out == options.out.path() and saved.references.size <= options.max_references
+  }
+
+  claim before save(_, saved, account) {
+    any read_tables(named) returned approved {
+      named == files
+        and account.is_about(approved, saved)
+        and any read_tolerances(given, kinds) returned tolerances {
+          given == options.tolerances
+            and kinds == approved.kinds
+            and keeps_every_rule(approved, tolerances, saved)
+        }
+    }
+  }
+
+  claim if succeeds { save returned _ }
+
   approved = read_tables(files)
   tolerances = read_tolerances(options.tolerances, approved.kinds)
   remodeled = remodel(approved, tolerances, options.max_references)

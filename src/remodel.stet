@@ -5,24 +5,16 @@ import ./dataset { Adjustment, Dataset, Offset, Town, offset_time, spans_of }
 import ./distance
 import ./fit { Target, fit_offsets }
 import ./grouping { ReferenceLimit }
-import ./rules { fills_no_day, has_exact_exceptions, keeps_order, keeps_tolerances }
+import ./rules {
+  fills_no_day, has_exact_exceptions, keeps_every_rule, keeps_order, keeps_tolerances,
+}
 import ./timetable { Approved, Day, Minute, Timetable }
 import ./tolerance { Tolerance, window }
 
 pub fn remodel(approved: Approved, tolerances: [Tolerance], limit: ReferenceLimit) -> Dataset {
   require approved.tables.all(table => table.has_kinds(tolerances.size))
-  claim result.kinds == approved.kinds and result.towns.size == approved.tables.size
+  claim keeps_every_rule(approved, tolerances, result)
   claim result.references.size <= limit
-  claim every reference in result.references { approved.tables.has(reference) }
-  claim every at, town in result.towns {
-    table = approved.tables[at]
-    town.name == table.town
-      and result.references.get(town.reference) is some(reference)
-      and keeps_tolerances(table, tolerances, town, reference)
-      and keeps_order(table, town, reference)
-      and fills_no_day(table, town, reference)
-      and has_exact_exceptions(table, town)
-  }
 
   chosen = grouping.group(distance.measure(approved.tables, tolerances), limit)
   references = chosen.references.map(town => approved.tables[town])

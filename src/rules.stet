@@ -1,7 +1,27 @@
 // The publisher's rules, in terms of the times that a town's people are shown.
-import ./dataset { Town }
-import ./timetable { Day, Timetable, last_minute }
+import ./dataset { Dataset, Town }
+import ./timetable { Approved, Day, Timetable, last_minute }
 import ./tolerance { Tolerance }
+
+// The dataset has just the approved towns, each keeps the rules below, and no reference is made up.
+pub spec fn keeps_every_rule(
+  approved: Approved,
+  tolerances: [Tolerance],
+  dataset: Dataset,
+) -> Bool {
+  dataset.kinds == approved.kinds
+    and dataset.towns.size == approved.tables.size
+    and dataset.references.all(reference => approved.tables.has(reference))
+    and every at, town in dataset.towns {
+      table = approved.tables[at]
+      town.name == table.town
+        and dataset.references.get(town.reference) is some(reference)
+        and keeps_tolerances(table, tolerances, town, reference)
+        and keeps_order(table, town, reference)
+        and fills_no_day(table, town, reference)
+        and has_exact_exceptions(table, town)
+    }
+}
 
 // Every approved time is shown, on the same date and within its tolerance each way.
 pub spec fn keeps_tolerances(
