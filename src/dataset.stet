@@ -52,6 +52,8 @@ pub fn spans_of(days: [Day]) -> List<Span> {
 
 // Returns the reference's time plus the offset, or none if either is missing on that day.
 pub fn offset_time(reference: Timetable, offsets: [Offset], day: Day, kind: Size) -> Int? {
+  claim if are_by_date(offsets) { result == plain_offset_time(reference, offsets, day, kind) }
+
   times = try reference.days.get(day)
   begun = offsets.partition_point(offset => offset.0 <= day)
   if begun == 0 { return none }
@@ -65,6 +67,33 @@ pub fn Adjustment.time_on(self, reference: Timetable, day: Day, kind: Size) -> I
 
 // Returns the time that the town's people are shown.
 pub fn Town.time_on(self, reference: Timetable, day: Day, kind: Size) -> Int? {
+  claim if @has_offsets_by_date() { result == looked_up(self, reference, day, kind) }
+
   if not covers(@spans, day) { return none }
   (try @adjustments.get(kind)).time_on(reference, day, kind)
+}
+
+pub spec fn are_by_date(offsets: [Offset]) -> Bool {
+  every second in 0..offsets.size {
+    every first in 0..second { offsets[first].0 < offsets[second].0 }
+  }
+}
+
+pub spec fn Town.has_offsets_by_date(self) -> Bool {
+  @adjustments.all(adjustment => are_by_date(adjustment.offsets))
+}
+
+// These are README.md's three steps. They share no code with `time_on`, so that they can check it.
+spec fn looked_up(town: Town, reference: Timetable, day: Day, kind: Size) -> Int? {
+  if town.spans.all(((first, last)) => day < first or day > last) { return none }
+  adjustment = try town.adjustments.get(kind)
+  if adjustment.exceptions.has(day) { return adjustment.exceptions[day] }
+  plain_offset_time(reference, adjustment.offsets, day, kind)
+}
+
+spec fn plain_offset_time(reference: Timetable, offsets: [Offset], day: Day, kind: Size) -> Int? {
+  times = try reference.days.get(day)
+  base = try times.get(kind)
+  at = try offsets.find_last_where(((start, _)) => start <= day)
+  base + offsets[at].1
 }

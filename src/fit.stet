@@ -1,6 +1,6 @@
 // Fits offsets over ranges of dates, for one kind of time in one town. A poor fit costs only space,
 // since every day that it misses becomes an exception.
-import ./dataset { Offset, Shift }
+import ./dataset { Offset, Shift, are_by_date }
 import ./timetable { Day, last_minute }
 
 // The offsets that suit a day. `exact` is the one that gives the approved time.
@@ -13,6 +13,8 @@ data Route { offset: Shift, start: Size, cost: Int }
 // Returns the offsets that need the fewest entries, where a range and an exception are one each.
 // Among those, it moves times by the fewest minutes in all. The targets are in order of date.
 pub fn fit_offsets(targets: [Target]) -> List<Offset> {
+  claim if are_in_order(targets) { are_by_date(result) }
+
   // An offset beyond all the exact ones suits no more days than the nearest of them does.
   exacts = targets.map(target => target.exact)
   (some(lowest), some(highest)) = (exacts.min(), exacts.max()) else return []
@@ -25,6 +27,9 @@ pub fn fit_offsets(targets: [Target]) -> List<Offset> {
 
   var best_routes = List<Route>()
   for at, target in targets {
+    invariant every route in routes { route.start <= at }
+    invariant best_routes.size == at and every day, route in best_routes { route.start <= day }
+
     restart_cost = (best_routes.last()?.cost else 0) + entry_cost
     for edit route in routes {
       if restart_cost < route.cost { route = Route { ..route, start: at, cost: restart_cost } }
@@ -40,8 +45,19 @@ pub fn fit_offsets(targets: [Target]) -> List<Offset> {
 
 // Each range follows the route that was best on the day before it starts.
 fn trace_back(targets: [Target], best_routes: [Route]) -> List<Offset> {
+  proved require every at, route in best_routes { route.start <= at }
+  claim if are_in_order(targets) { are_by_date(result) }
+
   var offsets = List<Offset>(), end = targets.size
   while end > 0 {
+    invariant 0 <= end <= targets.size
+    invariant if are_in_order(targets) {
+      every at, offset in offsets {
+        targets[..end].all(target => target.day < offset.0)
+          and offsets[..at].all(later => offset.0 < later.0)
+      }
+    }
+
     route = best_routes[end - 1]
     offsets.push((targets[route.start].day, route.offset))
     end = route.start
@@ -49,4 +65,10 @@ fn trace_back(targets: [Target], best_routes: [Route]) -> List<Offset> {
 
   offsets.reverse()
   offsets
+}
+
+pub spec fn are_in_order(targets: [Target]) -> Bool {
+  every second in 0..targets.size {
+    every first in 0..second { targets[first].day < targets[second].day }
+  }
 }

@@ -152,6 +152,8 @@ fn build(files: [cli.File], options: Build) {
     }
   }
 
+  // An app that follows README.md then finds the times that those rules are about.
+  claim before save(_, saved, _) { saved.towns.all(town => town.has_offsets_by_date()) }
   claim if succeeds { save returned _ }
 
   approved = read_tables(files)

@@ -15,6 +15,9 @@ pub fn remodel(approved: Approved, tolerances: [Tolerance], limit: ReferenceLimi
   require approved.tables.all(table => table.has_kinds(tolerances.size))
   claim keeps_every_rule(approved, tolerances, result)
   claim result.references.size <= limit
+  claim every at, town in result.towns {
+    if approved.tables[at].days.keys().is_sorted() { town.has_offsets_by_date() }
+  }
 
   chosen = grouping.group(distance.measure(approved.tables, tolerances), limit)
   references = chosen.references.map(town => approved.tables[town])
@@ -37,6 +40,7 @@ fn remodel_town(
   claim keeps_order(table, result, references[reference])
   claim fills_no_day(table, result, references[reference])
   claim has_exact_exceptions(table, result)
+  claim if table.days.keys().is_sorted() { result.has_offsets_by_date() }
 
   var adjustments = List<Adjustment>()
   for kind in 0..tolerances.size {
@@ -59,6 +63,8 @@ fn targets(
   reference: Timetable,
   kind: Size,
 ) -> List<Target> {
+  claim if table.days.keys().is_sorted() { fit.are_in_order(result) }
+
   table.days.filter_map((day, times) => {
     base = (try reference.days.get(day))[kind]
     allowed = window(times, tolerances, kind)
@@ -79,6 +85,7 @@ fn with_exceptions(
   take offsets: List<Offset>,
 ) -> Adjustment {
   require kind < tolerances.size and table.has_kinds(tolerances.size)
+  claim result.offsets == old offsets
   claim stays_in_windows(table, tolerances, reference, kind, result)
   claim every day, minute in result.exceptions {
     table.days.get(day) is some(times) and times.get(kind) == minute
