@@ -1,9 +1,12 @@
 // These tests run the real main on a simulated machine.
+import csv
 import json
+import random
 import server/scenarios {
   CommandResult, check_all_or_nothing, check_concurrent, read_file, run_command, write_file,
 }
 import ./timetable { clock_text, date_text }
+import ./worlds { World }
 
 // Solo lacks 3 January, and its last maghrib is well away from the others.
 const approved_csv = """
@@ -102,6 +105,85 @@ test "with no tolerances, expand gives back the approved file" with scenarios {
   })
 }
 
+// Writes the world's rows, shuffled, to two files with different separators, and its tolerances in
+// another order than the tables' columns.
+fn write_world(world: World, seed: u8) {
+  Approved { kinds, tables: timetables } = world.approved()
+  var rows = List<Text>(), limits = List<Text>(), rng = random.new(u64(seed))
+  for table in timetables {
+    for day, times in table.days {
+      rows.push("{table.town},{date_text(day)},{times.map(time => clock_text(time)).join(",")}\n")
+    }
+  }
+
+  for kind, (earlier, later) in world.limits { limits.push("{kinds[kind]},{earlier},{later}\n") }
+
+  rng.shuffle(edit rows)
+  rng.shuffle(edit limits)
+  header = "town,date,{kinds.join(",")}\n"
+  write_file("first.csv", header + rows[..rows.size / 2].join(""))
+  write_file("second.csv", (header + rows[rows.size / 2..].join("")).replace(",", ";"))
+  write_file("limits.csv", "time,earlier,later\n" + limits.join(""))
+}
+
+test "from any files, what's shown keeps the rules, and each change is listed" (
+  world: World,
+  seed: u8,
+) with scenarios {
+  approved = world.approved()
+  if approved.tables.sum(table => table.days.size) < 2 { return }  // Each file needs a row.
+
+  with_tool(() => {
+    write_world(world, seed)
+    expect run_command("build first.csv second.csv -t limits.csv -o out").exit_code == 0
+    shown = csv.rows(run_command("expand out/dataset.json").stdout, ',')
+
+    var line = 1, changes = List<Text>()
+    for table in approved.tables {
+      for day, times in table.days {
+        expect shown[line][0] == table.town and shown[line][1] == date_text(day)
+        expect shown[line][2..].is_sorted()
+        for kind, was in times {
+          cell = shown[line][2 + kind]
+          shift = (timetable.parse_minute(cell) else panic("not a time")) - was
+          expect -world.limits[kind].0 <= shift <= world.limits[kind].1
+          if shift == 0 { continue }
+          place = "{table.town},{date_text(day)},{approved.kinds[kind]}"
+          direction = if shift < 0 { "earlier" } else { "later" }
+          changes.push("{place},{clock_text(was)},{cell},{shift.abs()},{direction}")
+        }
+
+        line += 1
+      }
+    }
+
+    expect shown.size == line
+    expect (read_file("out/changes.csv") else "").lines()[1..].join("\n") == changes.join("\n")
+  })
+}
+
+test "an odd name is kept as it is, and only guarded in the account" with scenarios {
+  source = "town,date,subuh\n=Bau-Bau,2027-01-01,04:30\n\"Solo, \"\"Kota\"\"\",2027-01-01,04:01\n"
+  with_tool(() => {
+    write_file("odd.csv", source)
+    expect run_command("build odd.csv -o out").exit_code == 0
+    expect run_command("expand out/dataset.json") == CommandResult { stdout: source }
+    expect csv.rows(read_file("out/towns.csv") else "", ',').map(row => row[..2].join("|"))
+      == ["town|reference", "'=Bau-Bau|'=Bau-Bau", "Solo, \"Kota\"|'=Bau-Bau"]
+  })
+}
+
+test "expand prints nothing if a later town is damaged, unless it's left out" with scenarios {
+  with_tool(() => {
+    expect run_command("build tables.csv -o out").exit_code == 0
+    saved = read_file("out/dataset.json") else ""
+    write_file("bad.json", saved.replace(`"Solo","reference":0`, `"Solo","reference":7`))
+    expect run_command("expand bad.json")
+      == refusal(1, "bad.json is damaged: Solo has no reference")
+    expect run_command("expand bad.json --town bogor").stdout.lines() == approved_csv.lines()[..6]
+  })
+}
+
 test "a mistake is reported with its file and line, and nothing is written" with scenarios {
   with_tool(() => {
     write_file("more.csv", "town,date,subuh,maghrib\nSolo,2027-01-01,04:01,17:58\n")
@@ -126,6 +208,19 @@ test "nothing that exists is replaced" with scenarios {
 
     expect run_command("build tables.csv -o tables.csv").exit_code == 2
     expect read_file("tables.csv") == approved_csv
+  })
+}
+
+test "a folder that exists is used only if it's empty" with scenarios {
+  with_tool(() => {
+    write_file("mine/notes.txt", "keep this")
+    expect run_command("build tables.csv -o mine")
+      == refusal(2, "can't create mine: it already exists")
+    expect read_file("mine/notes.txt") == "keep this" and read_file("mine/dataset.json") is none
+
+    scenarios.main_host().edit_disk(disk => { _ = disk.files.swap_remove("mine/notes.txt") })
+    expect run_command("build tables.csv -o mine").exit_code == 0
+    expect read_file("mine/towns.csv") is not none
   })
 }
 

@@ -29,6 +29,17 @@ test "a spreadsheet's export reads like a plain file" {
   expect read_files([exported]) == read_files([header + "Solo,2027-01-01,04:01,19:10"])
 }
 
+test "cells may be separated by tabs or bars" {
+  plain = header + "Solo,2027-01-01,04:01,19:10"
+  expect read_files([plain.replace(",", each("\t", "|"))]) == read_files([plain])
+}
+
+test "towns are sorted by their bytes" {
+  rows = ["bogor", "Solo", "Ébano", "Bandung"].map(town => "{town},2027-01-01,04:01,19:10\n")
+  expect read_files([header + rows.join("")]).tables.map(table => table.town)
+    == ["Bandung", "Solo", "bogor", "Ébano"]
+}
+
 test "two times may be the same minute" {
   expect complaint([header + "Solo,2027-01-01,04:01,04:01"]) == "accepted"
 }
