@@ -16,6 +16,7 @@ pub fn find_changes(table: Timetable, town: Town, reference: Timetable) -> List<
     invariant every change in changes { not _rest.has(change.day) }
 
     for kind, approved in times {
+      // So this place hasn't been listed yet.
       invariant every change in changes { change.day != day or change.kind < kind }
 
       shown = town.time_on(reference, day, kind) else panic("every approved time is shown")

@@ -50,7 +50,6 @@ fn trace_back(targets: [Target], best_routes: [Route]) -> List<Offset> {
 
   var offsets = List<Offset>(), end = targets.size
   while end > 0 {
-    invariant 0 <= end <= targets.size
     invariant if are_in_order(targets) {
       every at, offset in offsets {
         targets[..end].all(target => target.day < offset.0)

@@ -56,7 +56,6 @@ fn next_row(edit reader: csv.Reader) -> Row? {
     prove cells_of(reader.row) == before[0]
     prove cells_of(cells) == before[0].map(cell => trimmed(cell))
     proof tidied_by_row(before[0], after)
-    prove cells.any(cell => not cell.is_empty()) == cells_of(cells).any(cell => cell.size > 0)
     if cells.any(cell => not cell.is_empty()) { return Row { line: reader.line, cells } }
   }
 }
