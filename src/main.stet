@@ -75,10 +75,6 @@ fn read_tables(files: [cli.File]) -> Approved {
     text = read_text(file)
     prove texts_read() == texts + [text]
     collector.add_file(text) catch e { fail bad_file(file, e) }
-
-    // Without these steps, the proof takes a long search.
-    prove texts_read().last() == text and texts_read()[..texts.size] == texts
-    prove collector.rows == tables.rows_below_headers(texts_read())
   }
 
   collector.finish()

@@ -25,7 +25,7 @@ pub fn Collector.new() -> Collector {
 
 pub fn Collector.add_file(edit self, text: Str) {
   claim if succeeds {
-    has_header(text, @kinds) and @rows == old @rows + rows_in(text)[1..]
+    has_header(text, @kinds) and @rows == old @rows + rows_below_header(text)
   }
 
   claim old @kinds == [] or @kinds == old @kinds

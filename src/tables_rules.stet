@@ -12,10 +12,13 @@ pub spec fn Collector.has_read(self, texts: [Text]) -> Bool {
   texts.all(text => has_header(text, @kinds)) and @rows == rows_below_headers(texts)
 }
 
-pub spec fn rows_below_headers(texts: [Text]) -> List<Cells> {
-  last = texts.last() else return []
-  rows = rows_in(last)
-  rows_below_headers(texts[..texts.size - 1]) + rows[min(rows.size, 1)..]
+spec fn rows_below_headers(texts: [Text]) -> List<Cells> {
+  texts.flat_map(text => rows_below_header(text))
+}
+
+spec fn rows_below_header(text: Str) -> List<Cells> {
+  rows = rows_in(text)
+  if rows.size == 0 { [] } else { rows[1..] }
 }
 
 // The file's columns are town, date and then these kinds, in this order.
