@@ -20,8 +20,9 @@ SPEC.md is a short brief, so these were decided here. The owner may want them ot
 3. My day's times are in the approved order, and on the same date.
 4. I'm shown times for just the days that were approved for my own town. A missing day is never
    filled in from another town, and no approved day is lost.
-5. The account lists every time that changed, and nothing else.
+5. The account lists every time that changed, once and under its own town, and nothing else.
 6. The dataset and its account are written together or not at all, and never over other files.
+7. An exception is always the approved time, and a reference is always an approved table.
 
 ## Other rules that a user would notice
 - The whole build is refused for a blank or malformed time, a day whose times are out of order, a

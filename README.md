@@ -62,18 +62,47 @@ A computed year for 514 towns (12.7 MB of CSV) takes about 2 seconds on four cor
 is compared, so 3,000 towns take about 30 seconds and 650 MB of memory.
 
 ## What's proved and what's tested
-Proved, for any tables and tolerances once they've been read, and by the lookup above:
+The proofs are about any `build` that succeeds. They go from the text of the files that it reads to
+the text of the files that it writes.
+
+Proved of what it reads:
+- Every file that's named is read. Each row goes to its own town and date, with each time under its
+  own column's name, and the tables hold nothing else.
+- Each tolerance goes to its own kind of time and its own direction. A kind that isn't listed may
+  not move, and without `--tolerances`, none may.
+
+Proved of the dataset, by the three steps of the lookup above:
 - Every approved time is shown, on its own date, and no further earlier or later than its tolerance
   allows. So a time with zero tolerance is shown exactly.
 - No two of a day's times swap, and no two different ones become the same minute.
 - A town shows nothing on a day that its own table lacks.
-- Each reference is one of the approved tables, unchanged.
-- The dataset's JSON reads back as the same dataset.
-- A town's list of changes has every time that changed, with its true values, and no other time.
+- Every exception is the approved time.
+- Each reference is one of the approved tables, unchanged, and there are at most `--max-references`.
+- Towns are in order of name, and offsets in order of date.
+- dataset.json reads back as that dataset.
+
+Proved of the account:
+- changes.csv has each time that changed, once, under its own town and with its true values, and it
+  has no other row.
+- exceptions.csv has just the dataset's exceptions, with their times and reasons, by town and date.
+- towns.csv has a row for each town, with its own reference, its largest shifts, and its counts of
+  ranges, exceptions and changes.
+
+Where the proofs stop:
+- They rely on Stet's libraries to guess the separator, trim spaces, match names in any case, and
+  read and write CSV and JSON. They end where each file's text is handed over to be saved.
+- They don't say that a good input is accepted, that a bad one is refused, or that nothing panics.
 
 Only tested:
-- Reading the CSV files, turning those lists and the totals into the account's files, and `expand`.
-- That the fit is the smallest, and that the grouping is good and keeps to `--max-references`.
-- That the folder is written whole or not at all, through kills, power cuts and a second run.
-- That the lookup is as this page describes it. test/whole_country.py checks all 1.5 million times
-  of the year above with a reader of its own.
+- Which inputs are accepted or refused, the messages, the command line and the printed summary.
+- The names of the JSON's fields and of the account's columns, the order of a town's rows in
+  changes.csv, and `days` and `missing_days` in towns.csv.
+- That the fit is the smallest, that the grouping is good, that an exception is only made where the
+  offset misses, and that a reference town's own times don't change.
+- That the folder gets all four files or none, and replaces nothing, through kills, power cuts and a
+  second run.
+- All of `expand`. It checks the layout and each day's order as it runs, since the file may have
+  been edited.
+
+test/whole_country.py also checks all 1.5 million times of the year above, and every row of their
+account, with a reader of its own.
