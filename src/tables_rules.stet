@@ -3,17 +3,29 @@ part of tables
 
 // The approved tables are just what the files say.
 pub spec fn is_read_from(approved: Approved, texts: [Text]) -> Bool {
-  texts.all(text => has_header(text, approved.kinds))
-    and are_the_tables(approved.tables, rows_below_headers(texts))
-    and are_in_order(approved.tables)
+  are_in_order(approved.tables)
+    and approved.tables.all_distinct(table => key_of(table.town))
+    and every text in texts { has_header(text, approved.kinds) }
+    and every text in texts {
+      every row in rows_below_header(text) { approved.tables.any(table => has_row(table, row)) }
+    }
+    and every table in approved.tables {
+      table.days.size > 0 and every day, times in table.days {
+        any text in texts {
+          rows_below_header(text).any(row => says(row, table.town, day, times))
+        }
+      }
+    }
 }
 
 pub spec fn Collector.has_read(self, texts: [Text]) -> Bool {
-  texts.all(text => has_header(text, @kinds)) and @rows == rows_below_headers(texts)
-}
-
-spec fn rows_below_headers(texts: [Text]) -> List<Cells> {
-  texts.flat_map(text => rows_below_header(text))
+  every text in texts { has_header(text, @kinds) }
+    and every text in texts {
+      every row in rows_below_header(text) { @rows.has(row) }
+    }
+    and every row in @rows {
+      any text in texts { rows_below_header(text).has(row) }
+    }
 }
 
 spec fn rows_below_header(text: Str) -> List<Cells> {
