@@ -72,6 +72,11 @@ test "a bad row is refused, with its line" {
   expect complaint([header + "Solo,2027-01-01,04:01,19:10\n" + bad.row]) == "3: {bad.message}"
 }
 
+test "ditto marks don't join two rows into one" {
+  rows = ["Solo,2027-01-01,04:01,19:10", `",2027-01-02,04:01,19:10`, `",2027-01-03,04:02,19:11`]
+  expect complaint([header + rows.join("\n")]) == "3: a quote isn't closed on this line"
+}
+
 test "a damaged file is read or refused, with no panic" (position: u8, new_byte: u8?) {
   var bytes = concat([header, "\"Solo\",2027-01-01,04:01,19:10\nSolo,2027-01-02,04:01,19:10\n"])
   at = Int(position) % bytes.size
