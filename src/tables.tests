@@ -77,6 +77,17 @@ test "ditto marks don't join two rows into one" {
   expect complaint([header + rows.join("\n")]) == "3: a quote isn't closed on this line"
 }
 
+test "wherever two quotes are typed, every line is read as a day or the file is refused" {
+  plain = header + "A,2027-01-01,4:01,9:10\nA,2027-01-02,4:01,9:10\nB,2027-01-01,4:02,9:11\n"
+  for second in 0..=plain.size {
+    for first in 0..=second {
+      quoted = "{plain[..first]}\"{plain[first..second]}\"{plain[second..]}"
+      approved = read_files([quoted]) catch Mistake(_) { continue }
+      expect approved.tables.sum(table => table.days.size) == 3
+    }
+  }
+}
+
 test "a damaged file is read or refused, with no panic" (position: u8, new_byte: u8?) {
   var bytes = concat([header, "\"Solo\",2027-01-01,04:01,19:10\nSolo,2027-01-02,04:01,19:10\n"])
   at = Int(position) % bytes.size
