@@ -50,6 +50,12 @@ fn next_row(edit reader: csv.Reader) -> Row? {
     spec before = csv.table_of(reader.remaining(), reader.separator_byte())
     has_row = reader.next() catch e { fail Mistake { line: e.line, message: "{e.kind.message()}" } }
     if not has_row { return none }
+
+    // CSV lets a cell span lines, so two stray quotes would swallow the rows between them.
+    if reader.row.any(cell => cell.has('\n')) {
+      fail Mistake { line: reader.line, message: "a quote isn't closed on this line" }
+    }
+
     cells = reader.row.map(cell => copy unicode.trim(cell))
     spec after = csv.table_of(reader.remaining(), reader.separator_byte())
     prove before == [before[0]] + after
