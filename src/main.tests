@@ -198,6 +198,22 @@ test "a mistake is reported with its file and line, and nothing is written" with
   })
 }
 
+test "an option that's given twice is refused, and not ignored" with scenarios {
+  (command, option) = each(
+    ("build tables.csv -t strict.csv -t limits.csv -o out", "--tolerances"),
+    ("build tables.csv -o first -o out", "--out"),
+    ("build tables.csv -o out --max-references 1 --max-references 2", "--max-references"),
+    ("expand built/dataset.json --town Bogor --town Solo", "--town"),
+  )
+
+  with_tool(() => {
+    write_file("strict.csv", "time,earlier,later\nsubuh,0,0\n")
+    expect run_command("build tables.csv -o built").exit_code == 0
+    expect run_command(command) == refusal(2, "{option} was given twice (see --help)")
+    expect read_file("out/dataset.json") is none
+  })
+}
+
 test "nothing that exists is replaced" with scenarios {
   with_tool(() => {
     expect run_command("build tables.csv -o out").exit_code == 0
