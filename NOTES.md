@@ -33,6 +33,7 @@ SPEC.md is a short brief, so these were decided here. The owner may want them ot
 - Input is UTF-8, and may be separated by commas, semicolons, tabs or bars. Spaces around a cell,
   and rows of empty cells, are ignored.
 - A row is one line. A cell with a line break in it is refused, even in quotes.
+- An option that's given twice is refused. So there is one file of tolerances, and one `--town`.
 - A tolerance for a time that the tables don't have is refused, since it may be a misspelling.
 - Where two neighboring times could meet, they share the minutes between them, so each may move less
   than its tolerance allows.

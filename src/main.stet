@@ -189,7 +189,10 @@ fn report(exit_code: u8, message: Str) -> u8 {
 }
 
 fn main() -> u8 {
-  command = cli.read<Command>("prayer-offsets") catch e { return cli.report(e) }
+  command = cli.read<Command>("prayer-offsets", reject_repeats: true) catch e {
+    return cli.report(e)
+  }
+
   run(command) catch failure {
     return match failure {
       :bad_input(message) => report(1, message)
