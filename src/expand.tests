@@ -42,6 +42,20 @@ test "a dataset that makes no sense is refused" {
   )
 }
 
+test "a reference that has a time too many is refused, and not read from the wrong column" {
+  with_imsak = sample.replace("[0,[260,1160]]", "[0,[250,260,1160]]")
+  expect tables_csv(with_imsak, none) fails Problem.damaged(
+    "Solo has a reference with the wrong number of times"
+  )
+}
+
+test "a town that's listed twice is refused, and not given two tables" {
+  name = each("Solo", "SOLO")
+  var twice = json.decode<Dataset>(sample)
+  twice.towns.push(Town { ..twice.towns[0], name })
+  expect tables_csv(twice.to_json(), none) fails Problem.damaged("{name} is listed twice")
+}
+
 test "a damaged dataset is expanded or refused, with no panic" (position: u16, new_byte: u8?) {
   var bytes = copy sample.bytes
   at = Int(position) % bytes.size
