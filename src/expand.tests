@@ -1,3 +1,4 @@
+import ./dataset { Adjustment }
 import ./remodel { remodel }
 import ./tables
 import ./tolerance { Tolerance }
@@ -54,6 +55,36 @@ test "a town that's listed twice is refused, and not given two tables" {
   var twice = json.decode<Dataset>(sample)
   twice.towns.push(Town { ..twice.towns[0], name })
   expect tables_csv(twice.to_json(), none) fails Problem.damaged("{name} is listed twice")
+}
+
+// Makes two days of tables. `widths` are the number of times on each of the reference's days, and
+// then the number of adjustments in each town.
+fn shaped(kinds: Str, towns: Str, widths: [Size; 3]) -> Dataset {
+  var days = Map<Day, Times>()
+  for day in 0..2 {
+    days[day] = List.filled_by(widths[day], kind => 300 + 100 * kind)
+  }
+
+  adjustments = List.filled(widths[2], Adjustment { offsets: [(0, 0)], exceptions: Map() })
+  Dataset {
+    kinds: kinds.words().map(kind => copy kind),
+    references: [Timetable { town: "Bogor", days }],
+    towns: towns.words().map(name => Town { name, reference: 0, spans: [(0, 1)], adjustments }),
+  }
+}
+
+test "a dataset is expanded just if its parts agree on the kinds, and no name is repeated" {
+  (kinds, are_kinds_distinct) = each(("subuh", true), ("subuh isya", true), ("isya Isya", false))
+  (towns, are_towns_distinct) = each(("A", true), ("A B", true), ("A A", false), ("A B a", false))
+  widths: [Size; 3] = [each(0..=3), each(0..=3), each(0..=3)]
+  source = shaped(kinds, towns, widths).to_json()
+
+  has_one_width = widths.all(width => width == kinds.words().count())
+  if has_one_width and are_kinds_distinct and are_towns_distinct {
+    expect tables_csv(source, none).lines().size == 1 + 2 * towns.words().count()
+  } else {
+    expect tables_csv(source, none) fails Problem.damaged(_)
+  }
 }
 
 test "a damaged dataset is expanded or refused, with no panic" (position: u16, new_byte: u8?) {
