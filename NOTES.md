@@ -12,6 +12,8 @@ SPEC.md is a short brief, so these were decided here. The owner may want them ot
   later. To keep it exactly, let neither move.
 - **May a reference be an invented table,** such as an average? No. Each is one town's approved
   table, unchanged, so that the publisher has nothing new to approve.
+- **Should dataset.json carry a checksum?** It has none. So `expand` and the app can't tell a
+  plausible wrong time, such as an offset that was edited by hand, from a right one.
 
 ## Rules that must always hold
 1. No time that I'm shown has moved in a direction that the publisher forbids, or further than the
@@ -43,5 +45,5 @@ SPEC.md is a short brief, so these were decided here. The owner may want them ot
 - `missing_days` counts within the period from the first date of any town to the last of any.
 - In the account, a name that a spreadsheet would run as a formula gets a ' before it. The dataset
   and `expand` keep names as they are.
-- `expand` prints nothing if a town that it would print is damaged. It can't tell a plausible wrong
-  time from a right one.
+- `expand` prints nothing if a town that it would print is damaged or listed twice, or if that
+  town's reference or the list of kinds is damaged.

@@ -16,13 +16,15 @@ pub fn tables_csv(source: Str, only_town: Text?) -> Text {
   })
 
   if only_town is some(name) and towns.is_empty() { fail Problem.no_such_town(name) }
+  check_distinct(decoded.kinds)
+  check_distinct(towns.map(town => town.name))
 
   var out = csv.Writer.for_programs(',', line_ending: :lf)
   header: List<Text> = ["town", "date"]
   out.write_row(header + decoded.kinds)
   for town in towns {
     reference = decoded.references.get(town.reference) else fail damage(town, "has no reference")
-    check_layout(town, decoded.kinds.size)
+    check_layout(town, reference, decoded.kinds.size)
     for (first, last) in town.spans {
       for day in first..=last {
         out.write_cell(town.name)
@@ -38,8 +40,19 @@ pub fn tables_csv(source: Str, only_town: Text?) -> Text {
 
 fn damage(town: Town, what: Str) -> Problem { :damaged("{town.name} {what}") }
 
-fn check_layout(town: Town, kind_count: Size) {
+fn check_distinct(names: [Text]) {
+  var seen = Set<Text>()
+  for name in names {
+    if not seen.add(unicode.name_key(name)) { fail Problem.damaged("{name} is listed twice") }
+  }
+}
+
+fn check_layout(town: Town, reference: Timetable, kind_count: Size) {
   if town.adjustments.size != kind_count { fail damage(town, "has the wrong number of times") }
+  if not reference.has_kinds(kind_count) {
+    fail damage(town, "has a reference with the wrong number of times")
+  }
+
   for at, (first, last) in town.spans {
     if last < first or (at > 0 and first <= town.spans[at - 1].1) {
       fail damage(town, "has days out of order")
