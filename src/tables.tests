@@ -34,6 +34,17 @@ test "cells may be separated by tabs or bars" {
   expect read_files([plain.replace(",", each("\t", "|"))]) == read_files([plain])
 }
 
+test "a blank line or a tab after each comma doesn't hide the separator" {
+  rows = [1, 2, 3, 4].map(day => "Bandung, Kota|2027-01-0{day}|04:01|19:10\n")
+  text = each(
+    "town|date|subuh|isya\n" + rows[0] + " \n" + rows[1..].join(""),
+    " \ntown|date|subuh|isya\n" + rows.join(""),
+    "town,\tdate,\tsubuh\nSolo,\t2027-01-01,\t04:01\n",
+  )
+
+  expect complaint([text]) == "accepted"
+}
+
 test "towns are sorted by their bytes" {
   rows = ["bogor", "Solo", "Ébano", "Bandung"].map(town => "{town},2027-01-01,04:01,19:10\n")
   expect read_files([header + rows.join("")]).tables.map(table => table.town)
