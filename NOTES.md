@@ -32,8 +32,9 @@ SPEC.md is a short brief, so these were decided here. The owner may want them ot
 - A time is H:MM or HH:MM, from 00:00 to 23:59. So an isya after midnight can't be given.
 - Two spellings of a town that differ only in case are refused, not merged. The names of times are
   matched in any case, and written in lower case. `--town` ignores case too.
-- Input is UTF-8, and may be separated by commas, semicolons, tabs or bars. Spaces around a cell,
-  and rows of empty cells, are ignored.
+- Input is UTF-8, and may be separated by commas, semicolons, tabs or bars, as its header shows.
+  Spaces around a cell, and rows of empty cells, are ignored. A space outside a cell's quotes is
+  refused.
 - A row is one line. A cell with a line break in it is refused, even in quotes.
 - An option that's given twice is refused. So there is one file of tolerances, and one `--town`.
 - A tolerance for a time that the tables don't have is refused, since it may be a misspelling.

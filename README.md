@@ -89,12 +89,13 @@ Proved of the account:
   ranges, exceptions and changes.
 
 Where the proofs stop:
-- They rely on Stet's libraries to guess the separator, trim spaces, match names in any case, and
-  read and write CSV and JSON. They end where each file's text is handed over to be saved.
+- They rely on Stet's libraries to trim spaces, match names in any case, read dates, and read and
+  write CSV and JSON. They end where each file's text is handed over to be saved.
 - They don't say that a good input is accepted, that a bad one is refused, or that nothing panics.
 
 Only tested:
 - Which inputs are accepted or refused, the messages, the command line and the printed summary.
+- Finding a file's separator, and that a stray quote can't join two lines into one row.
 - The names of the JSON's fields and of the account's columns, the order of a town's rows in
   changes.csv, and `days` and `missing_days` in towns.csv.
 - That the fit is the smallest, that the grouping is good, that an exception is only made where the

@@ -19,10 +19,21 @@ pub fn open(text: Str) -> Sheet {
     rows_in(text) == [cells_of(result.header.cells)] + result.remaining()
   }
 
-  // A spreadsheet that's set to Indonesian separates cells with semicolons.
-  var reader = csv.reader(text, csv.guess_separator(text))
+  var reader = csv.reader(text, separator_of(text))
   header = next_row(edit reader) else fail Mistake { line: 1, message: "the file is empty" }
   Sheet { header, reader }
+}
+
+const letters = ascii_set_where(c => c is 'a'..='z' | 'A'..='Z')
+const separators = ascii_set(",;|\t")
+
+// Returns the separator that's between the header's first two names. A spreadsheet that's set to
+// Indonesian uses semicolons. A tab that's beside another separator is only padding.
+fn separator_of(text: [u8]) -> csv.Separator {
+  header = text[(text.find_in(letters) else return ',')..]
+  rest = header[(header.find_in(separators) else return ',')..]
+  gap = rest[..(rest.find_in(letters) else rest.size)]
+  if gap.has(',') { ',' } else if gap.has(';') { ';' } else if gap.has('|') { '|' } else { '\t' }
 }
 
 pub fn Sheet.next(edit self) -> Row? {
@@ -73,7 +84,7 @@ pub spec fn cells_of(row: [Text]) -> Cells { row.map(cell => cell.bytes) }
 
 // Returns a file's rows, header first, without the spaces around cells or the rows of empty cells.
 pub spec fn rows_in(text: Str) -> List<Cells> {
-  tidied(csv.table_of(csv.without_bom(text, true), csv.guess_separator(text)))
+  tidied(csv.table_of(csv.without_bom(text, true), separator_of(text)))
 }
 
 // Returns a name as it's compared, whatever its case.
