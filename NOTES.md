@@ -46,5 +46,6 @@ SPEC.md is a short brief, so these were decided here. The owner may want them ot
 - `missing_days` counts within the period from the first date of any town to the last of any.
 - In the account, a name that a spreadsheet would run as a formula gets a ' before it. The dataset
   and `expand` keep names as they are.
+- If the summary can't be printed, the folder stays, and `build` says so and exits with 2.
 - `expand` prints nothing if a town that it would print is damaged or listed twice, or if that
   town's reference or the list of kinds is damaged.

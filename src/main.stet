@@ -160,7 +160,9 @@ fn build(files: [cli.File], options: Build) {
     fail Failure.file_trouble("can't create {options.out}: {e}")
   }
 
-  Console.print(account.summary())
+  io.with_stdout(add => add("{account.summary()}\n")) catch e {
+    fail Failure.file_trouble("{options.out} was created, but its summary was lost: {e}")
+  }
 }
 
 fn print_tables(file: cli.File, options: Expand) {
