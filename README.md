@@ -85,6 +85,7 @@ Proved of the account:
 - changes.csv has each time that changed, once, under its own town and with its true values, and it
   has no other row.
 - exceptions.csv has just the dataset's exceptions, with their times and reasons, by town and date.
+  That each exception has a true reason to give is checked on every run.
 - towns.csv has a row for each town, with its own reference, its largest shifts, and its counts of
   ranges, exceptions and changes.
 

@@ -142,9 +142,11 @@ fn exception_places(town: Town) -> List<(Day, Size)> {
 }
 
 fn exception_reason(town: Town, reference: Timetable, day: Day, kind: Size) -> Text {
+  if not reference.days.has(day) { return "the reference lacks this day" }
+
   adjustment = town.adjustments[kind]
-  by_offset =
-    offset_time(reference, adjustment.offsets, day, kind) else return "the reference lacks this day"
+  by_offset = offset_time(reference, adjustment.offsets, day, kind)
+    else panic("the offsets start on the first day that both tables have")
   shift = by_offset - adjustment.exceptions[day]
   "the offset is {shift.abs()} min too {if shift < 0 { "early" } else { "late" }}"
 }

@@ -70,6 +70,7 @@ spec fn Account.exception_row(self, town: Town, place: (Day, Size)) -> Cells {
   minute = adjustment.exceptions.get(day) else return []
   reference = @dataset.references.get(town.reference) else return []
   reason: List<u8> = match offset_time(reference, adjustment.offsets, day, kind) {
+    none if reference.days.has(day) => return []  // No reason is true, so no row is right.
     none => "the reference lacks this day"
     some(missed) if missed < minute =>
       "the offset is " + signed_decimal(minute - missed) + " min too early"
