@@ -12,6 +12,12 @@ SPEC.md is a short brief, so these were decided here. The owner may want them ot
   later. To keep it exactly, let neither move.
 - **May a reference be an invented table,** such as an average? No. Each is one town's approved
   table, unchanged, so that the publisher has nothing new to approve.
+- **Should names that only look alike be refused?** They aren't. "Banda Aceh" with a double space, a
+  no-break space or an invisible character is a second town, as any misspelling is. It takes those
+  rows' days from the real town, and only the count of towns and towns.csv show it.
+- **Should missing days be announced?** They aren't. A file that's cut off at the end of a line
+  builds without a warning, and only `missing_days` in towns.csv can show it. The summary could give
+  their count, or the publisher could state the period that every town has to cover.
 - **Should dataset.json carry a checksum?** It has none. So `expand` and the app can't tell a
   plausible wrong time, such as an offset that was edited by hand, from a right one.
 
@@ -28,10 +34,12 @@ SPEC.md is a short brief, so these were decided here. The owner may want them ot
 
 ## Other rules that a user would notice
 - The whole build is refused for a blank or malformed time, a day whose times are out of order, a
-  second row for a town and date (even an identical one), or a file with no rows.
+  second row for a town and date (even an identical one), or a file of tables with no rows. A file
+  of tolerances may be just a header, and then nothing moves.
 - A time is H:MM or HH:MM, from 00:00 to 23:59. So an isya after midnight can't be given.
-- Two spellings of a town that differ only in case are refused, not merged. The names of times are
-  matched in any case, and written in lower case. `--town` ignores case too.
+- Two spellings of a town that differ only in case, or in how an accent was typed, are refused, not
+  merged. The names of times are matched in any case, and written in lower case. `--town` ignores
+  case too.
 - Input is UTF-8, and may be separated by commas, semicolons, tabs or bars, as its header shows.
   Spaces around a cell, and rows of empty cells, are ignored. A space outside a cell's quotes is
   refused.
@@ -42,6 +50,8 @@ SPEC.md is a short brief, so these were decided here. The owner may want them ot
   than its tolerance allows.
 - A town has one reference for all its days and times. A reference town's own times never change.
 - On a day that its reference lacks, all of a town's times are exceptions.
+- In exceptions.csv, "3 min too late" is counted from the approved time, and not from the edge of
+  the tolerance. It may be within the tolerance, where the time's neighbor is close.
 - Output is sorted by town (by bytes) and then by date, whatever the order of the input.
 - `missing_days` counts within the period from the first date of any town to the last of any.
 - In the account, a name that a spreadsheet would run as a formula gets a ' before it. The dataset

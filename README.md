@@ -28,7 +28,9 @@ direction. A kind that isn't listed may not move, and without `--tolerances`, no
     maghrib,0,1
 
 ## What it writes
-`--out` names a new or empty folder, which gets all four files or none.
+`--out` names a new or empty folder, which gets all four files or none. An empty one is replaced by
+a new one, so it has to be your own, and can't be a link or be named as `.`. The folder that holds
+it has to exist.
 
 | File | What it holds |
 |-|-|
@@ -104,7 +106,7 @@ Only tested:
 - That the folder gets all four files or none, and replaces nothing, through kills, power cuts and a
   second run.
 - All of `expand`. It checks the layout and each day's order as it runs, since the file may have
-  been edited.
+  been edited, but it doesn't know the approved times or the tolerances.
 
 test/whole_country.py also checks all 1.5 million times of the year above, and every row of their
 account, with a reader of its own.
