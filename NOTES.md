@@ -1,25 +1,9 @@
 # Notes
 
 ## Open questions
-SPEC.md is a short brief, so these were decided here. The owner may want them otherwise.
-
-- **Which formats does the app use?** None is given. Tables and tolerances are read as CSV, and the
-  dataset is written as JSON.
-- **May two times of a day become the same minute?** No: "in order" is taken strictly. Two that are
-  already the same minute in the approved table may stay so, or move apart, but never swap.
-- **Must a gap between two times be kept,** such as the ten minutes from imsak to subuh? No, only
-  their order is. To keep at least that gap, let imsak move only earlier and subuh only
-  later. To keep it exactly, let neither move.
-- **May a reference be an invented table,** such as an average? No. Each is one town's approved
-  table, unchanged, so that the publisher has nothing new to approve.
 - **Should names that only look alike be refused?** They aren't. "Banda Aceh" with a double space, a
   no-break space or an invisible character is a second town, as any misspelling is. It takes those
   rows' days from the real town, and only the count of towns and towns.csv show it.
-- **Should missing days be announced?** They aren't. A file that's cut off at the end of a line
-  builds without a warning, and only `missing_days` in towns.csv can show it. The summary could give
-  their count, or the publisher could state the period that every town has to cover.
-- **Should dataset.json carry a checksum?** It has none. So `expand` and the app can't tell a
-  plausible wrong time, such as an offset that was edited by hand, from a right one.
 
 ## Rules that must always hold
 1. No time that I'm shown has moved in a direction that the publisher forbids, or further than the
@@ -31,8 +15,22 @@ SPEC.md is a short brief, so these were decided here. The owner may want them ot
 5. The account lists every time that changed, once and under its own town, and nothing else.
 6. The dataset and its account are written together or not at all, and never over other files.
 7. An exception is always the approved time, and a reference is always an approved table.
+8. The summary's period and its counts of missing days are true of the tables that I gave.
 
 ## Other rules that a user would notice
+The owner has decided these:
+- Tables and tolerances are CSV, and the dataset is JSON. dataset.json has no checksum, so `expand`
+  and the app can't tell a plausible wrong time, such as an offset edited by hand, from a right one.
+- Order is strict: two different times of a day never become the same minute. Two that are already
+  the same minute may stay so, or move apart, but never swap.
+- Only the order of a day's times is kept, and not the gaps between them. To keep at least the gap
+  from imsak to subuh, let imsak move only earlier and subuh only later.
+- A reference is always a real town's approved table, and never an invented one such as an average.
+- `--out` has the limits that README.md gives, and a space outside a cell's quotes is refused.
+- Missing days are allowed, and `build` still exits with 0. Its summary always ends with the period,
+  the sum of `missing_days` in towns.csv, and the number of towns where that isn't 0.
+
+These were decided here, since SPEC.md is a short brief:
 - The whole build is refused for a blank or malformed time, a day whose times are out of order, a
   second row for a town and date (even an identical one), or a file of tables with no rows. A file
   of tolerances may be just a header, and then nothing moves.
@@ -41,8 +39,7 @@ SPEC.md is a short brief, so these were decided here. The owner may want them ot
   merged. The names of times are matched in any case, and written in lower case. `--town` ignores
   case too.
 - Input is UTF-8, and may be separated by commas, semicolons, tabs or bars, as its header shows.
-  Spaces around a cell, and rows of empty cells, are ignored. A space outside a cell's quotes is
-  refused.
+  Spaces around a cell, and rows of empty cells, are ignored.
 - A row is one line. A cell with a line break in it is refused, even in quotes.
 - An option that's given twice is refused. So there is one file of tolerances, and one `--town`.
 - A tolerance for a time that the tables don't have is refused, since it may be a misspelling.
@@ -53,7 +50,8 @@ SPEC.md is a short brief, so these were decided here. The owner may want them ot
 - In exceptions.csv, "3 min too late" is counted from the approved time, and not from the edge of
   the tolerance. It may be within the tolerance, where the time's neighbor is close.
 - Output is sorted by town (by bytes) and then by date, whatever the order of the input.
-- `missing_days` counts within the period from the first date of any town to the last of any.
+- `missing_days` counts within the period from the first date of any town to the last of any. So
+  days that every town lacks at either end, and a town with no rows at all, aren't counted.
 - In the account, a name that a spreadsheet would run as a formula gets a ' before it. The dataset
   and `expand` keep names as they are.
 - If the summary can't be printed, the folder stays, and `build` says so and exits with 2.
