@@ -198,6 +198,36 @@ test "a mistake is reported with its file and line, and nothing is written" with
   })
 }
 
+test "a town that's spelled two ways is refused, and doesn't become two towns" with scenarios {
+  (first, second, complaint) = each(
+    ("Banda Aceh", "Banda  Aceh", `"Banda  Aceh" was spelled "Banda Aceh" earlier`),
+    ("Banda Aceh", "Banda\u{a0}Aceh", `"Banda<U+00A0>Aceh" was spelled "Banda Aceh" earlier`),
+    ("So\u{200b}lo", "Solo", `"Solo" was spelled "So<U+200B>lo" earlier`),
+    ("Ma'rang", "Ma’rang", `"Ma’rang" was spelled "Ma'rang" earlier`),
+    ("Pare-Pare", "Parepare", `"Parepare" was spelled "Pare-Pare" earlier`),
+  )
+
+  start = "town,date,subuh\n{first},2027-01-01,05:24\nBogor,2027-01-01,04:18\n"
+  with_tool(() => {
+    write_file("both.csv", start + "{second},2027-01-02,05:25\n{first},2027-01-03,05:25\n")
+    expect run_command("build both.csv -o out") == refusal(1, "both.csv:4: {complaint}")
+
+    write_file("one.csv", start)
+    write_file("other.csv", "town,date,subuh\n{second},2027-02-01,05:35\n")
+    expect run_command("build one.csv other.csv -o out") == refusal(1, "other.csv:2: {complaint}")
+    expect read_file("out/dataset.json") is none
+  })
+}
+
+test "a ditto mark in quotes doesn't become a town" with scenarios {
+  with_tool(() => {
+    write_file("ditto.csv", "town,date,subuh\nSolo,2027-01-01,03:58\n\"\"\"\",2027-01-02,03:59\n")
+    expect run_command("build ditto.csv -o out")
+      == refusal(1, `ditto.csv:3: the town """ has no letter or digit`)
+    expect read_file("out/dataset.json") is none
+  })
+}
+
 test "an option that's given twice is refused, and not ignored" with scenarios {
   (command, option) = each(
     ("build tables.csv -t strict.csv -t limits.csv -o out", "--tolerances"),
