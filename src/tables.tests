@@ -108,3 +108,88 @@ test "a damaged file is read or refused, with no panic" (position: u8, new_byte:
     expect table.days.all((_, times) => times.size == approved.kinds.size)
   }
 }
+
+// Returns true if a table is accepted that gives each of these names a day of its own.
+fn accepts_towns(names: [Text]) -> Bool {
+  var text: Text = header
+  for at, name in names {
+    text.add("\"{name.replace("\"", "\"\"")}\",2027-01-0{at + 1},04:01,19:10\n")
+  }
+
+  approved = read_files([text]) catch Mistake(_) { return false }
+  expect approved.tables.map(table => table.town) == names.sorted()
+  true
+}
+
+// Returns every character of a Unicode general category, such as L for letters.
+fn characters_in(category: Str) -> List<Char> {
+  var found = List<Char>()
+  for ends in (unicode.category_ranges(category) else panic("no such category")).chunks(2) {
+    for code in ends[0]..=ends[1] { found.push(Char.of(u32(code)) else panic("a surrogate")) }
+  }
+
+  found
+}
+
+test "no space, punctuation, symbol or invisible character makes a town, or tells two apart" {
+  invisible = (characters_in("L") + characters_in("M")).filter(c => unicode.is_default_ignorable(c))
+  others = ["Z", "P", "S", "Cc", "Cf"].flat_map(category => characters_in(category))
+  expect (others + invisible).filter(c => accepts_towns(["{c}"])) == []
+  expect (others + invisible).filter(c => accepts_towns(["Solo", "So{c}lo"])) == []
+}
+
+test "every letter and number makes a town, and tells two apart" {
+  visible = characters_in(each("L", "N")).filter(c => not unicode.is_default_ignorable(c))
+  expect visible.filter(c => not accepts_towns(["Solo", "So{c}lo", "{c}"])) == []
+}
+
+// Each way to type one letter, in either case.
+const spellings: List<List<Text>> = [
+  ["e", "E"],
+  ["é", "É", "e\u{301}", "E\u{301}", "e\u{200d}\u{301}"],
+  ["ệ", "Ệ", "e\u{323}\u{302}", "E\u{302}\u{323}", "ê\u{34f}\u{323}"],
+  ["σ", "ς", "Σ"],
+  ["2"],
+]
+
+const fillers: List<Text> = [
+  "",
+  " ",
+  "  ",
+  "\u{a0}",
+  "\u{200b}",
+  "\u{3164}",
+  "\u{fe0f}",
+  "-",
+  "’",
+  "\"",
+  "≠",
+  "=\u{338}",
+]
+
+// How a letter is typed, and what's put before it.
+data Style { spelling: u8, filler: u8 }
+
+fn typed(letters: [u8; 2], styles: [Style; 2]) -> Text {
+  var name = "K"
+  for at, style in styles {
+    choices = spellings[Int(letters[at]) % spellings.size]
+    name.add(fillers[Int(style.filler) % fillers.size])
+    name.add(choices[Int(style.spelling) % choices.size])
+  }
+
+  name
+}
+
+test "two names are two towns just if their letters, accents or digits differ" (
+  letters: [u8; 2],
+  other_letters: [u8; 2],
+  styles: [Style; 2],
+  other_styles: [Style; 2],
+) {
+  (name, respelled) = (typed(letters, styles), typed(letters, other_styles))
+  if respelled != name { expect not accepts_towns([name, respelled]) }
+
+  differs = [0, 1].any(at => (Int(letters[at]) - other_letters[at]) % spellings.size != 0)
+  expect not differs or accepts_towns([name, typed(other_letters, other_styles)])
+}
