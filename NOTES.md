@@ -1,9 +1,7 @@
 # Notes
 
 ## Open questions
-- **Should names that only look alike be refused?** They aren't. "Banda Aceh" with a double space, a
-  no-break space or an invisible character is a second town, as any misspelling is. It takes those
-  rows' days from the real town, and only the count of towns and towns.csv show it.
+None.
 
 ## Rules that must always hold
 1. No time that I'm shown has moved in a direction that the publisher forbids, or further than the
@@ -16,6 +14,8 @@
 6. The dataset and its account are written together or not at all, and never over other files.
 7. An exception is always the approved time, and a reference is always an approved table.
 8. The summary's period and its counts of missing days are true of the tables that I gave.
+9. No two towns of a dataset that's built have names that differ only in spaces, punctuation,
+   symbols, invisible characters or case.
 
 ## Other rules that a user would notice
 The owner has decided these:
@@ -35,9 +35,11 @@ These were decided here, since SPEC.md is a short brief:
   second row for a town and date (even an identical one), or a file of tables with no rows. A file
   of tolerances may be just a header, and then nothing moves.
 - A time is H:MM or HH:MM, from 00:00 to 23:59. So an isya after midnight can't be given.
-- Two spellings of a town that differ only in case, or in how an accent was typed, are refused, not
-  merged. The names of times are matched in any case, and written in lower case. `--town` ignores
-  case too.
+- In a town's name, an invisible character never counts, even one that Unicode calls a letter or a
+  mark, such as U+3164 or U+FE0F. Nor does a mark that's a piece of a symbol, such as the slash of
+  ≠. An accent with no letter or digit isn't a name.
+- The names of times, `--town` and `expand` ignore only case and how an accent was typed. The names
+  of times are written in lower case.
 - Input is UTF-8, and may be separated by commas, semicolons, tabs or bars, as its header shows.
   Spaces around a cell, and rows of empty cells, are ignored.
 - A row is one line. A cell with a line break in it is refused, even in quotes.

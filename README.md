@@ -20,6 +20,16 @@ time, in the order of the day. Leave out the row of a day that a town lacks.
     town,date,imsak,subuh,terbit,dhuha,dzuhur,ashar,maghrib,isya
     Bandung,2027-01-01,04:05,04:15,05:35,06:04,11:57,15:23,18:12,19:27
 
+Write each town's name the same way throughout, and it's kept exactly as it is. Names are compared
+by their letters, accents and digits alone, ignoring case and how an accent was typed. So
+`Pare-Pare` beside `Parepare` is refused, in one file or two, and so is a name with no letter or
+digit. These messages show an invisible character or an odd space by its code, as in
+`Banda<U+00A0>Aceh`.
+
+A real misspelling, such as `Banda Acah`, is still another town, and takes that row's day from the
+real one. So is a name with a letter that only looks right, such as a Cyrillic `а`, or the
+apostrophe U+02BC, which Unicode calls a letter.
+
 **Tolerances** give the most minutes by which each kind of time may move each way. A 0 forbids that
 direction. A kind that isn't listed may not move, and without `--tolerances`, none may.
 
@@ -80,6 +90,8 @@ Proved of the dataset, by the three steps of the lookup above:
 - A town shows nothing on a day that its own table lacks.
 - Every exception is the approved time.
 - Each reference is one of the approved tables, unchanged, and there are at most `--max-references`.
+- No two towns' names are the same once they're reduced to letters, accents and digits. Reducing a
+  name is only tested.
 - Towns are in order of name, and offsets in order of date.
 - dataset.json reads back as that dataset.
 
@@ -98,6 +110,8 @@ Where the proofs stop:
 
 Only tested:
 - Which inputs are accepted or refused, the messages, the command line and the printed summary.
+- Which characters of a name count. The tests try every letter, number, space, punctuation mark,
+  symbol and invisible character in Unicode.
 - Finding a file's separator, and that a stray quote can't join two lines into one row.
 - The names of the JSON's fields and of the account's columns, the order of a town's rows in
   changes.csv, and `days` and `missing_days` in towns.csv.

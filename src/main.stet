@@ -8,6 +8,7 @@ import ./account { Account }
 import ./dataset { Dataset }
 import ./expand
 import ./grouping { ReferenceLimit }
+import ./names { town_key }
 import ./remodel { remodel }
 import ./rules { keeps_every_rule }
 import ./sheet
@@ -147,6 +148,9 @@ fn build(files: [cli.File], options: Build) {
         }
     }
   }
+
+  // No town's days are split between two spellings of its name.
+  claim before save(_, saved, _) { saved.towns.all_distinct(town => town_key(town.name)) }
 
   // An app that follows README.md then finds the times that those rules are about.
   claim before save(_, saved, _) { saved.towns.all(town => town.has_offsets_by_date()) }

@@ -184,6 +184,16 @@ test "expand prints nothing if a later town is damaged, unless it's left out" wi
   })
 }
 
+test "an older dataset with names that only look alike still opens, as two towns" with scenarios {
+  with_tool(() => {
+    expect run_command("build tables.csv -o out").exit_code == 0
+    write_file("old.json", (read_file("out/dataset.json") else "").replace("Solo", "Bo-gor"))
+    expect run_command("expand old.json").stdout == approved_csv.replace("Solo", "Bo-gor")
+    expect run_command("expand old.json --town bogor").stdout.lines() == approved_csv.lines()[..6]
+    expect run_command("expand old.json --town Bog-or").exit_code == 1
+  })
+}
+
 test "a mistake is reported with its file and line, and nothing is written" with scenarios {
   with_tool(() => {
     write_file("more.csv", "town,date,subuh,maghrib\nSolo,2027-01-01,04:01,17:58\n")

@@ -3,16 +3,17 @@ part tables_rules
 
 import time
 import unicode
+import ./names { has_letter_or_digit, quoted, town_key }
 import ./sheet { Cells, Row, cells_of, key_of, rows_in }
 import ./timetable { Approved, Day, Minute, Times, Timetable, day_in, minute_in, parse_minute }
 
-// The rows of all the files so far. Tables are found by the `name_key` of their town.
+// The rows of all the files so far. Tables are found by their `town_key`.
 pub type Collector {
   pub readonly kinds: List<Text>,
   tables: Map<Text, Timetable>,
   pub readonly rows: ProofOnly<List<Cells>>,
 }
-  claim every key, table in @tables { key == key_of(table.town) and is_from(table, @rows) }
+  claim every key, table in @tables { key == town_key(table.town) and is_from(table, @rows) }
   claim every row in @rows {
     any _, table in @tables { has_row(table, row) }
   }
@@ -63,7 +64,7 @@ pub fn Collector.finish(self) -> Approved {
   var tables = @tables.map((_, table) => by_date(table))
   prove tables.all(table => is_from(table, @rows))
   prove @rows.all(row => tables.any(table => has_row(table, row)))
-  prove tables.all_distinct(table => key_of(table.town))
+  prove tables.all_distinct(table => town_key(table.town))
   tables.sort_by(table => table.town[..])
   Approved { kinds: @kinds, tables }
 }
@@ -84,17 +85,19 @@ fn Collector.add_row(edit self, row: Row) {
 
   town = row.cells[0]
   if town.is_empty() { fail row.mistake("the town is blank") }
+  if not has_letter_or_digit(town) {
+    fail row.mistake("the town {quoted(town)} has no letter or digit")
+  }
+
   date = time.Date.parse(row.cells[1])
     else fail row.mistake("\"{row.cells[1]}\" isn't a date such as 2027-01-31")
   times = read_times(row, @kinds)
 
-  edit table = @tables.get_or_insert_by(unicode.name_key(town), () => Timetable {
-    town,
-    days: Map<Day, Times>(),
-  })
+  edit table =
+    @tables.get_or_insert_by(town_key(town), () => Timetable { town, days: Map<Day, Times>() })
 
   if table.town != town {
-    fail row.mistake("\"{town}\" was spelled \"{table.town}\" earlier")
+    fail row.mistake("{quoted(town)} was spelled {quoted(table.town)} earlier")
   }
 
   if table.days.has(date.day_number()) { fail row.mistake("{town} already has a row for {date}") }

@@ -51,6 +51,16 @@ test "towns are sorted by their bytes" {
     == ["Bandung", "Solo", "bogor", "Ébano"]
 }
 
+test "spaces around a name aren't another spelling of it" {
+  expect complaint([header + "Solo,2027-01-01,04:01,19:10\n\u{a0}Solo ,2027-01-02,04:01,19:10"])
+    == "accepted"
+}
+
+test "the names of times may differ only in a space or a hyphen" {
+  expect read_files(["town,date,a b,a-b,ab\nSolo,2027-01-01,04:01,05:01,06:01"]).kinds
+    == ["a b", "a-b", "ab"]
+}
+
 test "two times may be the same minute" {
   expect complaint([header + "Solo,2027-01-01,04:01,04:01"]) == "accepted"
 }
@@ -67,15 +77,16 @@ test "a bad header is refused" {
     == "1: the times must be those of the first file: subuh, isya"
 }
 
-table BadRow   | row: Str                      | message: Str {
-  short        | "Solo,2027-01-02,04:01"       | "expected 4 cells, but found 3"
-  open_quote   | "\"Solo,2027-01-02,04:01"     | "a quote isn't closed"
-  no_town      | ",2027-01-02,04:01,19:10"     | "the town is blank"
-  no_such_date | "Solo,2027-02-29,04:01,19:10" | `"2027-02-29" isn't a date such as 2027-01-31`
-  blank_time   | "Solo,2027-01-02,04:01,"      | `isya is "", which isn't a time such as 04:31`
-  out_of_order | "Solo,2027-01-02,19:10,04:01" | "isya is earlier than subuh"
-  repeated     | "Solo,2027-01-01,04:01,19:10" | "Solo already has a row for 2027-01-01"
-  respelled    | "SOLO,2027-01-02,04:01,19:10" | `"SOLO" was spelled "Solo" earlier`
+table BadRow   | row: Str                          | message: Str {
+  short        | "Solo,2027-01-02,04:01"           | "expected 4 cells, but found 3"
+  open_quote   | "\"Solo,2027-01-02,04:01"         | "a quote isn't closed"
+  no_town      | ",2027-01-02,04:01,19:10"         | "the town is blank"
+  unseen_town  | "\u{200b},2027-01-02,04:01,19:10" | `the town "<U+200B>" has no letter or digit`
+  no_such_date | "Solo,2027-02-29,04:01,19:10"     | `"2027-02-29" isn't a date such as 2027-01-31`
+  blank_time   | "Solo,2027-01-02,04:01,"          | `isya is "", which isn't a time such as 04:31`
+  out_of_order | "Solo,2027-01-02,19:10,04:01"     | "isya is earlier than subuh"
+  repeated     | "Solo,2027-01-01,04:01,19:10"     | "Solo already has a row for 2027-01-01"
+  respelled    | "SOLO,2027-01-02,04:01,19:10"     | `"SOLO" was spelled "Solo" earlier`
 }
 
 test "a bad row is refused, with its line" {

@@ -4,7 +4,7 @@ part of tables
 // The approved tables are just what the files say.
 pub spec fn is_read_from(approved: Approved, texts: [Text]) -> Bool {
   are_in_order(approved.tables)
-    and approved.tables.all_distinct(table => key_of(table.town))
+    and approved.tables.all_distinct(table => town_key(table.town))
     and every text in texts { has_header(text, approved.kinds) }
     and every text in texts {
       every row in rows_below_header(text) { approved.tables.any(table => has_row(table, row)) }
@@ -50,7 +50,7 @@ spec fn names_kinds(header: Cells, kinds: [Text]) -> Bool {
 spec fn are_the_tables(tables: [Timetable], rows: [Cells]) -> Bool {
   rows.all(row => tables.any(table => has_row(table, row)))
     and tables.all(table => is_from(table, rows))
-    and tables.all_distinct(table => key_of(table.town))
+    and tables.all_distinct(table => town_key(table.town))
 }
 
 // The towns are sorted by name, and each one's days by date.
