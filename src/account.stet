@@ -2,6 +2,7 @@
 part account_rules
 
 import ./changes { Change, are_the_changes, find_changes }
+import ./coverage { Coverage, find_coverage }
 import ./dataset { Dataset, Town, offset_time }
 import ./report { Report, has_rows }
 import ./sheet { Cells, cells_of }
@@ -18,9 +19,10 @@ const towns_header: List<Text> = [
   "most_later",
 ]
 
-// `changes` has a list for each of the dataset's towns.
-pub type Account { dataset: read Dataset, changes: List<List<Change>> }
+// There's a list of changes, and a count of missing days, for each of the dataset's towns.
+pub type Account { dataset: read Dataset, changes: List<List<Change>>, coverage: Coverage }
   claim @changes.size == @dataset.towns.size
+  claim @coverage.missing_days.size == @dataset.towns.size
 
 pub fn Account.new(approved: Approved, dataset: Dataset) -> Account {
   proved require has_same_towns(approved, dataset)
@@ -31,7 +33,7 @@ pub fn Account.new(approved: Approved, dataset: Dataset) -> Account {
     find_changes(approved.tables[at], town, dataset.references[town.reference])
   })
 
-  Account { dataset, changes }
+  Account { dataset, changes, coverage: find_coverage(approved.tables) }
 }
 
 pub fn Account.summary(self) -> Text {
@@ -106,7 +108,6 @@ pub fn Account.towns_csv(self) -> Text {
   claim @is_towns_csv(result)
 
   var out = Report.new(towns_header)
-  all_days = period_size(@dataset.towns)
   for at, town in @dataset.towns {
     invariant out.rows() == @town_rows(at)
 
@@ -115,7 +116,7 @@ pub fn Account.towns_csv(self) -> Text {
       town.name,
       @dataset.references[town.reference].town,
       "{day_count(town)}",
-      "{all_days - day_count(town)}",
+      "{@coverage.missing_days[at]}",
       "{range_count(town)}",
       "{exception_count(town)}",
       "{shifts.size}",
@@ -149,13 +150,6 @@ fn exception_reason(town: Town, reference: Timetable, day: Day, kind: Size) -> T
     else panic("the offsets start on the first day that both tables have")
   shift = by_offset - adjustment.exceptions[day]
   "the offset is {shift.abs()} min too {if shift < 0 { "early" } else { "late" }}"
-}
-
-// Counts the days from the first that any town has to the last.
-fn period_size(towns: [Town]) -> Int {
-  ends = towns.flat_map(town => town.spans.flat_map(span => [span.0, span.1]))
-  (some(first), some(last)) = (ends.min(), ends.max()) else return 0
-  last - first + 1
 }
 
 fn day_count(town: Town) -> Int { town.spans.sum(span => span.1 - span.0 + 1) }

@@ -1,10 +1,12 @@
 // What the account's files have to say. Only the claims use these.
 part of account
 
-// Each town is paired with the changes from its own approved table, by its own reference.
+// Each town is paired with the changes from its own approved table, by its own reference, and
+// with the days that its table lacks.
 pub spec fn Account.is_about(self, approved: Approved, dataset: Dataset) -> Bool {
   identical(@dataset, dataset)
     and has_same_towns(approved, dataset)
+    and @coverage.is_true_of(approved.tables)
     and @changes.size == dataset.towns.size
     and every at, town in dataset.towns {
       dataset.references.get(town.reference) is some(reference)
@@ -88,10 +90,11 @@ pub spec fn Account.is_towns_csv(self, text: [u8]) -> Bool {
 spec fn Account.town_rows(self, count: Int) -> List<Cells> {
   (some(town), some(changes)) =
     (@dataset.towns.get(count - 1), @changes.get(count - 1)) else return [cells_of(towns_header)]
-  @town_rows(count - 1) + [@town_row(town, changes)]
+  missing_days = @coverage.missing_days.get(count - 1) else return []
+  @town_rows(count - 1) + [@town_row(town, changes, missing_days)]
 }
 
-spec fn Account.town_row(self, town: Town, changes: [Change]) -> Cells {
+spec fn Account.town_row(self, town: Town, changes: [Change], missing_days: Int) -> Cells {
   reference = @dataset.references.get(town.reference) else return []
   days = town.spans.sum(span => span.1 - span.0 + 1)
   shifts = changes.map(change => change.shown - change.approved)
@@ -99,7 +102,7 @@ spec fn Account.town_row(self, town: Town, changes: [Change]) -> Cells {
     town.name,
     reference.town,
     signed_decimal(days),
-    signed_decimal(period_size(@dataset.towns) - days),
+    signed_decimal(missing_days),
     signed_decimal(town.adjustments.sum(adjustment => adjustment.offsets.size)),
     signed_decimal(town.adjustments.sum(adjustment => adjustment.exceptions.size)),
     signed_decimal(changes.size),
