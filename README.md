@@ -64,6 +64,17 @@ A town has one adjustment for each of the `kinds`. To look up a time:
 3. Otherwise take the reference's time on that day, and add the last of the `offsets` that starts on
    or before it.
 
+`build` then prints a summary, which always ends with the days that are missing:
+
+    Period: 2027-01-01 to 2027-12-31
+    Missing days: 130
+    Towns with missing days: 26
+
+The period runs from the first date of any town to the last of any. "Missing days" is the sum of
+`missing_days` in towns.csv, which shows whose they are. They're allowed, so the exit code is still
+0. Check the period and the count of towns too, since a file that's cut short may lose every town's
+last days, or whole towns, and those aren't counted as missing.
+
 ## How it chooses
 References are real towns' tables, picked by a local search for a small dataset: at most 12, or
 `--max-references N`. For each town and kind of time, it then fits the fewest ranges and exceptions,
@@ -75,7 +86,7 @@ is compared, so 3,000 towns take about 30 seconds and 650 MB of memory.
 
 ## What's proved and what's tested
 The proofs are about any `build` that succeeds. They go from the text of the files that it reads to
-the text of the files that it writes.
+the text of the files that it writes, and of the last three lines that it prints.
 
 Proved of what it reads:
 - Every file that's named is read. Each row goes to its own town and date, with each time under its
@@ -101,7 +112,9 @@ Proved of the account:
 - exceptions.csv has just the dataset's exceptions, with their times and reasons, by town and date.
   That each exception has a true reason to give is checked on every run.
 - towns.csv has a row for each town, with its own reference, its largest shifts, and its counts of
-  ranges, exceptions and changes.
+  missing days, ranges, exceptions and changes.
+- The summary ends with the tables' first and last date, the number of days in that period that each
+  town's table lacks, added up, and the number of towns that lack any.
 
 Where the proofs stop:
 - They rely on Stet's libraries to trim spaces, match names in any case, read dates, and read and
@@ -109,12 +122,13 @@ Where the proofs stop:
 - They don't say that a good input is accepted, that a bad one is refused, or that nothing panics.
 
 Only tested:
-- Which inputs are accepted or refused, the messages, the command line and the printed summary.
+- Which inputs are accepted or refused, the messages, the command line and the summary's first five
+  lines.
 - Which characters of a name count. The tests try every letter, number, space, punctuation mark,
   symbol and invisible character in Unicode.
 - Finding a file's separator, and that a stray quote can't join two lines into one row.
 - The names of the JSON's fields and of the account's columns, the order of a town's rows in
-  changes.csv, and `days` and `missing_days` in towns.csv.
+  changes.csv, and `days` in towns.csv.
 - That the fit is the smallest, that the grouping is good, that an exception is only made where the
   offset misses, and that a reference town's own times don't change.
 - That the folder gets all four files or none, and replaces nothing, through kills, power cuts and a

@@ -37,6 +37,9 @@ pub fn Account.new(approved: Approved, dataset: Dataset) -> Account {
 }
 
 pub fn Account.summary(self) -> Text {
+  claim @is_summary(result)
+
+  (first, last) = @coverage.period else panic("every file of tables has a row")
   towns = @dataset.towns
   time_count = towns.sum(town => day_count(town)) * @dataset.kinds.size
   """
@@ -45,6 +48,9 @@ pub fn Account.summary(self) -> Text {
     Offset ranges: {towns.sum(town => range_count(town))}
     Exceptions: {towns.sum(town => exception_count(town))}
     Times changed: {@changes.sum(list => list.size)} of {time_count}
+    Period: {date_text(first)} to {date_text(last)}
+    Missing days: {@coverage.missing_days.sum()}
+    Towns with missing days: {@coverage.missing_days.count(days => days != 0)}
     """
 }
 

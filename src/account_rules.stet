@@ -1,4 +1,4 @@
-// What the account's files have to say. Only the claims use these.
+// What the account's files and its summary have to say. Only the claims use these.
 part of account
 
 // Each town is paired with the changes from its own approved table, by its own reference, and
@@ -17,6 +17,20 @@ pub spec fn Account.is_about(self, approved: Approved, dataset: Dataset) -> Bool
 spec fn has_same_towns(approved: Approved, dataset: Dataset) -> Bool {
   dataset.towns.size == approved.tables.size
     and every at, town in dataset.towns { town.name == approved.tables[at].town }
+}
+
+// The text ends with the period and the counts of missing days. The lines above are only tested.
+pub spec fn Account.is_summary(self, text: [u8]) -> Bool {
+  (first, last) = @coverage.period else return false
+  ending: List<u8> = "\nPeriod: "
+    + date_text(first)
+    + " to "
+    + date_text(last)
+    + "\nMissing days: "
+    + signed_decimal(@coverage.missing_days.sum())
+    + "\nTowns with missing days: "
+    + signed_decimal(@coverage.missing_days.count(days => days != 0))
+  appears_at(text, ending, text.size - ending.size)
 }
 
 // Below its header, the file has a row for each change of each town, and no other row.

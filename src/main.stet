@@ -156,6 +156,11 @@ fn build(files: [cli.File], options: Build) {
   claim before save(_, saved, _) { saved.towns.all(town => town.has_offsets_by_date()) }
   claim if succeeds { save returned _ }
 
+  // What's printed is the summary of the account that was saved.
+  claim if succeeds {
+    any save(_, _, account) returned _ { io.printed() == account.summary() + "\n" }
+  }
+
   approved = read_tables(files)
   tolerances = read_tolerances(options.tolerances, approved.kinds)
   remodeled = remodel(approved, tolerances, options.max_references)

@@ -60,6 +60,9 @@ test "build accounts for every change" with scenarios {
       "Offset ranges: 4",
       "Exceptions: 1",
       "Times changed: 1 of 18",
+      "Period: 2027-01-01 to 2027-01-05",
+      "Missing days: 1",
+      "Towns with missing days: 1",
     ]
     expect read_file("out/changes.csv")
       == "town,date,time,approved,shown,minutes,direction\nSolo,2027-01-02,subuh,04:01,04:02,1,later\n"
@@ -68,6 +71,59 @@ test "build accounts for every change" with scenarios {
     expect read_file("out/towns.csv")
       == "town,reference,days,missing_days,ranges,exceptions,changed,most_earlier,most_later\n"
         + "Bogor,Bogor,5,0,2,0,0,0,0\nSolo,Bogor,4,1,2,1,1,0,1\n"
+  })
+}
+
+test "similar names are different towns, and a period of one day gives both dates" with scenarios {
+  var source = "town,date,subuh,maghrib\n"
+  for at, town in ["Kab. Bandung", "Kota Bandung", "Ende", "Énde", "Zona 1", "Zona 2"] {
+    source.add("{town},2027-01-01,04:{15 + at},18:{12 + at}\n")
+  }
+
+  with_tool(() => {
+    write_file("similar.csv", source)
+    expect run_command("build similar.csv -o out --max-references 1") == CommandResult {
+      stdout: "Towns: 6\nReference tables: 1\nOffset ranges: 12\nExceptions: 0\n"
+        + "Times changed: 0 of 12\nPeriod: 2027-01-01 to 2027-01-01\n"
+        + "Missing days: 0\nTowns with missing days: 0\n",
+    }
+  })
+}
+
+// Pare-Pare has a gap, and the file is cut off after Solo's second day.
+const leap_csv = """
+  town,date,subuh,maghrib
+  Bogor,2028-02-27,04:41,18:16
+  Bogor,2028-02-28,04:41,18:15
+  Bogor,2028-02-29,04:42,18:15
+  Bogor,2028-03-01,04:42,18:14
+  Pare-Pare,2028-02-27,04:53,18:24
+  Pare-Pare,2028-02-29,04:54,18:23
+  Pare-Pare,2028-03-01,04:54,18:22
+  Solo,2028-02-27,04:25,18:01
+  Solo,2028-02-28,04:25,18:00
+
+  """
+
+test "missing days are announced, and still allowed" with scenarios {
+  with_tool(() => {
+    write_file("leap.csv", leap_csv)
+    expect run_command("build leap.csv -o out --max-references 1") == CommandResult {
+      stdout: "Towns: 3\nReference tables: 1\nOffset ranges: 6\nExceptions: 0\n"
+        + "Times changed: 0 of 18\nPeriod: 2028-02-27 to 2028-03-01\n"
+        + "Missing days: 3\nTowns with missing days: 2\n",
+    }
+
+    expect run_command("expand out/dataset.json --town pare-pare")
+      == CommandResult { stdout: "town,date,subuh,maghrib\n{leap_csv.lines()[5..8].join("\n")}\n" }
+  })
+}
+
+test "the period may run from the first date there is to the last" with scenarios {
+  with_tool(() => {
+    write_file("far.csv", "town,date,subuh\nBogor,9999-12-31,04:18\nSolo,0000-01-01,04:01\n")
+    expect run_command("build far.csv -o out").stdout.lines()[5..]
+      == ["Period: 0000-01-01 to 9999-12-31", "Missing days: 7304848", "Towns with missing days: 2"]
   })
 }
 
@@ -159,6 +215,31 @@ test "from any files, what's shown keeps the rules, and each change is listed" (
 
     expect shown.size == line
     expect (read_file("out/changes.csv") else "").lines()[1..].join("\n") == changes.join("\n")
+  })
+}
+
+test "from any files, the summary counts the days that have no row, as towns.csv does" (
+  world: World,
+  seed: u8,
+) with scenarios {
+  timetables = world.approved().tables
+  days = timetables.flat_map(table => table.days.keys()).sorted()
+  [first, .., last] = days else return  // Each file needs a row.
+
+  var missing = List.filled(timetables.size, 0)
+  for day in first..=last {
+    for at, table in timetables { missing[at] += Int(not table.days.has(day)) }
+  }
+
+  with_tool(() => {
+    write_world(world, seed)
+    expect run_command("build first.csv second.csv -o out").stdout.lines()[5..] == [
+      "Period: 1970-01-0{first + 1} to 1970-01-0{last + 1}",
+      "Missing days: {missing.sum()}",
+      "Towns with missing days: {missing.count(count => count > 0)}",
+    ]
+    expect csv.rows(read_file("out/towns.csv") else "", ',')[1..].map(row => row[3])
+      == missing.map(count => "{count}")
   })
 }
 

@@ -111,6 +111,9 @@ def check_towns(folder, approved, shown, summary):
         f"Offset ranges: {sum(row[4] for row in expected)}",
         f"Exceptions: {sum(row[5] for row in expected)}",
         f"Times changed: {sum(row[6] for row in expected)} of {len(approved) * len(KINDS)}",
+        "Period: 2027-01-01 to 2027-12-31",
+        f"Missing days: {514 * 365 - len(approved)}",
+        f"Towns with missing days: {sum(row[3] != 0 for row in expected)}",
     ]
 
 
