@@ -5,7 +5,7 @@ None.
 
 ## Rules that must always hold
 1. No time that I'm shown has moved in a direction that the publisher forbids, or further than the
-   publisher allows.
+   publisher allows, by its tolerance or by any limit that covers it.
 2. With zero tolerance, I'm shown exactly the approved table.
 3. My day's times are in the approved order, and on the same date.
 4. I'm shown times for just the days that were approved for my own town. A missing day is never
@@ -16,6 +16,8 @@ None.
 8. The summary's period and its counts of missing days are true of the tables that I gave.
 9. No two towns of a dataset that's built have names that differ only in spaces, punctuation,
    symbols, invisible characters or case.
+10. compliance.csv and the summary's "Limited times changed" are true of my limits, my tables and
+    the dataset that was written.
 
 ## Other rules that a user would notice
 The owner has decided these:
@@ -29,6 +31,12 @@ The owner has decided these:
 - `--out` has the limits that README.md gives, and a space outside a cell's quotes is refused.
 - Missing days are allowed, and `build` still exits with 0. Its summary always ends with the period,
   the sum of `missing_days` in towns.csv, and the number of towns where that isn't 0.
+- A limit only tightens. Each way, a time may move by the least of its tolerance and of every row
+  that covers it, whatever their order. References and offsets are chosen with the limits in view.
+- A limit that could silently do nothing is refused: an unknown kind or town, a blank cell, a row
+  that covers no approved time, or a file with no rows. One that's looser than the tolerance is fine.
+- Only with `--limits`, the account has compliance.csv, where a time counts in every row that covers
+  it, and the summary has "Limited times changed", where it counts once.
 
 These were decided here, since SPEC.md is a short brief:
 - The whole build is refused for a blank or malformed time, a day whose times are out of order, a
@@ -38,19 +46,24 @@ These were decided here, since SPEC.md is a short brief:
 - In a town's name, an invisible character never counts, even one that Unicode calls a letter or a
   mark, such as U+3164 or U+FE0F. Nor does a mark that's a piece of a symbol, such as the slash of
   ≠. An accent with no letter or digit isn't a name.
-- The names of times, `--town` and `expand` ignore only case and how an accent was typed. The names
-  of times are written in lower case.
+- The names of times, a limit's town, `--town` and `expand` ignore only case and how an accent was
+  typed. The names of times are written in lower case.
 - Input is UTF-8, and may be separated by commas, semicolons, tabs or bars, as its header shows.
-  Spaces around a cell, and rows of empty cells, are ignored.
+  Spaces around a cell, and rows of empty cells, are ignored, in a file of limits too.
 - A row is one line. A cell with a line break in it is refused, even in quotes.
-- An option that's given twice is refused. So there is one file of tolerances, and one `--town`.
+- An option that's given twice is refused. So there is one file of tolerances, one of limits, and
+  one `--town`.
 - A tolerance for a time that the tables don't have is refused, since it may be a misspelling.
 - Where two neighboring times could meet, they share the minutes between them, so each may move less
-  than its tolerance allows.
+  than its tolerance allows. They share by what each may move on that day in that town, so a limit
+  on one can leave the other more of its own tolerance.
+- In a limit, `*` always means every kind, even if the tables have a column named `*`.
+- compliance.csv gives a limit's minutes as plain numbers, so `01` is repeated as `1`.
 - A town has one reference for all its days and times. A reference town's own times never change.
 - On a day that its reference lacks, all of a town's times are exceptions.
 - In exceptions.csv, "3 min too late" is counted from the approved time, and not from the edge of
-  the tolerance. It may be within the tolerance, where the time's neighbor is close.
+  the tolerance. It may be within the tolerance, where a limit covers the time or its neighbor is
+  close.
 - Output is sorted by town (by bytes) and then by date, whatever the order of the input.
 - `missing_days` counts within the period from the first date of any town to the last of any. So
   days that every town lacks at either end, and a town with no rows at all, aren't counted.
