@@ -29,7 +29,7 @@ fn with_tool(scene: fn()) {
   scenarios.run(
     main,
     autostart: false,
-    files: [("tables.csv", approved_csv), ("limits.csv", tolerances_csv)],
+    files: [("tables.csv", approved_csv), ("tolerances.csv", tolerances_csv)],
     scene,
   )
 }
@@ -40,7 +40,7 @@ fn refusal(exit_code: Int, message: Str) -> CommandResult {
 
 test "build writes the dataset" with scenarios {
   with_tool(() => {
-    expect run_command("build tables.csv -t limits.csv -o out").exit_code == 0
+    expect run_command("build tables.csv -t tolerances.csv -o out").exit_code == 0
     expect read_file("out/dataset.json")
       == `{"kinds":["subuh","maghrib"],"references":[{"town":"Bogor","days":[[20819,[258,1093]],`
         + `[20820,[259,1093]],[20821,[259,1094]],[20822,[260,1094]],[20823,[260,1095]]]}],`
@@ -54,7 +54,7 @@ test "build writes the dataset" with scenarios {
 
 test "build accounts for every change" with scenarios {
   with_tool(() => {
-    expect run_command("build tables.csv -t limits.csv -o out").stdout.lines() == [
+    expect run_command("build tables.csv -t tolerances.csv -o out").stdout.lines() == [
       "Towns: 2",
       "Reference tables: 1",
       "Offset ranges: 4",
@@ -165,21 +165,21 @@ test "with no tolerances, expand gives back the approved file" with scenarios {
 // another order than the tables' columns.
 fn write_world(world: World, seed: u8) {
   Approved { kinds, tables: timetables } = world.approved()
-  var rows = List<Text>(), limits = List<Text>(), rng = random.new(u64(seed))
+  var rows = List<Text>(), stated = List<Text>(), rng = random.new(u64(seed))
   for table in timetables {
     for day, times in table.days {
       rows.push("{table.town},{date_text(day)},{times.map(time => clock_text(time)).join(",")}\n")
     }
   }
 
-  for kind, (earlier, later) in world.limits { limits.push("{kinds[kind]},{earlier},{later}\n") }
+  for kind, (earlier, later) in world.minutes { stated.push("{kinds[kind]},{earlier},{later}\n") }
 
   rng.shuffle(edit rows)
-  rng.shuffle(edit limits)
+  rng.shuffle(edit stated)
   header = "town,date,{kinds.join(",")}\n"
   write_file("first.csv", header + rows[..rows.size / 2].join(""))
   write_file("second.csv", (header + rows[rows.size / 2..].join("")).replace(",", ";"))
-  write_file("limits.csv", "time,earlier,later\n" + limits.join(""))
+  write_file("tolerances.csv", "time,earlier,later\n" + stated.join(""))
 }
 
 test "from any files, what's shown keeps the rules, and each change is listed" (
@@ -191,7 +191,7 @@ test "from any files, what's shown keeps the rules, and each change is listed" (
 
   with_tool(() => {
     write_world(world, seed)
-    expect run_command("build first.csv second.csv -t limits.csv -o out").exit_code == 0
+    expect run_command("build first.csv second.csv -t tolerances.csv -o out").exit_code == 0
     shown = csv.rows(run_command("expand out/dataset.json").stdout, ',')
 
     var line = 1, changes = List<Text>()
@@ -202,7 +202,7 @@ test "from any files, what's shown keeps the rules, and each change is listed" (
         for kind, was in times {
           cell = shown[line][2 + kind]
           shift = (timetable.parse_minute(cell) else panic("not a time")) - was
-          expect -world.limits[kind].0 <= shift <= world.limits[kind].1
+          expect -world.minutes[kind].0 <= shift <= world.minutes[kind].1
           if shift == 0 { continue }
           place = "{table.town},{date_text(day)},{approved.kinds[kind]}"
           direction = if shift < 0 { "earlier" } else { "later" }
@@ -321,7 +321,7 @@ test "a ditto mark in quotes doesn't become a town" with scenarios {
 
 test "an option that's given twice is refused, and not ignored" with scenarios {
   (command, option) = each(
-    ("build tables.csv -t strict.csv -t limits.csv -o out", "--tolerances"),
+    ("build tables.csv -t strict.csv -t tolerances.csv -o out", "--tolerances"),
     ("build tables.csv -o first -o out", "--out"),
     ("build tables.csv -o out --max-references 1 --max-references 2", "--max-references"),
     ("expand built/dataset.json --town Bogor --town Solo", "--town"),
@@ -339,7 +339,7 @@ test "nothing that exists is replaced" with scenarios {
   with_tool(() => {
     expect run_command("build tables.csv -o out").exit_code == 0
     first = read_file("out/dataset.json")
-    expect run_command("build tables.csv -t limits.csv -o out")
+    expect run_command("build tables.csv -t tolerances.csv -o out")
       == refusal(2, "can't create out: it already exists")
     expect read_file("out/dataset.json") == first
 
@@ -362,12 +362,12 @@ test "a folder that exists is used only if it's empty" with scenarios {
 }
 
 test "whatever fails, the folder is whole or absent" with scenarios {
-  with_tool(() => check_all_or_nothing("build tables.csv -t limits.csv -o out"))
+  with_tool(() => check_all_or_nothing("build tables.csv -t tolerances.csv -o out"))
 }
 
 test "two builds into one folder don't mix their files" with scenarios {
   with_tool(() => {
-    check_concurrent("build tables.csv -t limits.csv -o out", "build tables.csv -o out", busy: [
+    check_concurrent("build tables.csv -t tolerances.csv -o out", "build tables.csv -o out", busy: [
       "busy",
     ])
   })

@@ -11,15 +11,19 @@ import ./rules {
 import ./timetable { Approved, Day, Minute, Timetable }
 import ./tolerance { Tolerance, window }
 
-pub fn remodel(approved: Approved, tolerances: [Tolerance], limit: ReferenceLimit) -> Dataset {
+pub fn remodel(
+  approved: Approved,
+  tolerances: [Tolerance],
+  max_references: ReferenceLimit,
+) -> Dataset {
   require approved.tables.all(table => table.has_kinds(tolerances.size))
   claim keeps_every_rule(approved, tolerances, result)
-  claim result.references.size <= limit
+  claim result.references.size <= max_references
   claim every at, town in result.towns {
     if approved.tables[at].days.keys().is_sorted() { town.has_offsets_by_date() }
   }
 
-  chosen = grouping.group(distance.measure(approved.tables, tolerances), limit)
+  chosen = grouping.group(distance.measure(approved.tables, tolerances), max_references)
   references = chosen.references.map(town => approved.tables[town])
   towns = parallel.filled_by(approved.tables.size, town => {
     remodel_town(approved.tables[town], tolerances, references, chosen.groups[town])

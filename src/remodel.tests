@@ -1,13 +1,13 @@
 import ./timetable { Times }
 import ./worlds { World }
 
-type Limit = Int where 1 <= it <= 3
+type FewReferences = Int where 1 <= it <= 3
 
-test "every rule holds for any tables" (world: World, limit: Limit) {
+test "every rule holds for any tables" (world: World, max_references: FewReferences) {
   approved = world.approved()
   tolerances = world.tolerances()
-  remodeled = remodel(approved, tolerances, limit)
-  expect remodeled.references.size <= limit
+  remodeled = remodel(approved, tolerances, max_references)
+  expect remodeled.references.size <= max_references
   expect remodeled.references.all(reference => approved.tables.has(reference))
   expect remodeled.towns.map(town => town.name) == approved.tables.map(table => table.town)
 

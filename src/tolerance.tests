@@ -1,8 +1,8 @@
 const kinds: List<Text> = ["subuh", "terbit", "maghrib"]
 const header = "time,earlier,later\n"
 
-fn windows(times: Times, limits: [(Size, Size)]) -> List<(Int, Int)> {
-  tolerances = limits.map(((earlier, later)) => Tolerance { earlier, later })
+fn windows(times: Times, minutes: [(Size, Size)]) -> List<(Int, Int)> {
+  tolerances = minutes.map(((earlier, later)) => Tolerance { earlier, later })
   List.filled_by(times.size, kind => {
     allowed = window(times, tolerances, kind)
     (Int(allowed.earliest), Int(allowed.latest))

@@ -5,13 +5,14 @@ import ./tolerance { Tolerance }
 
 pub type Few = Int where 0 <= it <= 4
 
-pub data World { towns: [[SampleDay; 6]; 4], limits: [(Few, Few); 3], is_near_midnight: Bool }
+// `minutes` has how far each kind of time may move earlier and later.
+pub data World { towns: [[SampleDay; 6]; 4], minutes: [(Few, Few); 3], is_near_midnight: Bool }
 
 // A day is missing if `presence` is 4. Each gap is the minutes since the time before.
 pub data SampleDay { presence: Few, gaps: [Few; 3] }
 
 pub fn World.tolerances(self) -> List<Tolerance> {
-  @limits.map(((earlier, later)) => Tolerance { earlier, later })
+  @minutes.map(((earlier, later)) => Tolerance { earlier, later })
 }
 
 pub fn World.approved(self) -> Approved {

@@ -17,7 +17,7 @@ sys.dont_write_bytecode = True
 from solar import KINDS, clock, times, to_csv
 
 EPOCH = datetime.date(1970, 1, 1)
-LIMITS = {kind: (2, 0) if kind in ("imsak", "terbit") else (0, 2) for kind in KINDS}
+TOLERANCES = {kind: (2, 0) if kind in ("imsak", "terbit") else (0, 2) for kind in KINDS}
 
 
 def run(*arguments):
@@ -120,8 +120,8 @@ def check_towns(folder, approved, shown, summary):
 approved = approved_rows()
 source = to_csv(approved)
 pathlib.Path("tables.csv").write_text(source)
-pathlib.Path("limits.csv").write_text(
-    "time,earlier,later\n" + "".join(f"{kind},{a},{b}\n" for kind, (a, b) in LIMITS.items())
+pathlib.Path("tolerances.csv").write_text(
+    "time,earlier,later\n" + "".join(f"{kind},{a},{b}\n" for kind, (a, b) in TOLERANCES.items())
 )
 
 print(run("build", "tables.csv", "-o", "exact"))
@@ -129,7 +129,7 @@ assert shown_rows("exact") == approved
 assert run("expand", "exact/dataset.json") == source
 assert len(pathlib.Path("exact/changes.csv").read_text().splitlines()) == 1
 
-summary = run("build", "tables.csv", "-t", "limits.csv", "-o", "compact")
+summary = run("build", "tables.csv", "-t", "tolerances.csv", "-o", "compact")
 print(summary)
 shown = shown_rows("compact")
 assert shown.keys() == approved.keys()
@@ -139,7 +139,7 @@ with open("compact/changes.csv", newline="") as file:
     for (town, date), day in shown.items():
         assert day == sorted(set(day)), (town, date)
         for kind, was, now in zip(KINDS, approved[town, date], day):
-            earlier, later = LIMITS[kind]
+            earlier, later = TOLERANCES[kind]
             assert -earlier <= now - was <= later, (town, date, kind)
             if now != was:
                 shift = [str(abs(now - was)), "earlier" if now < was else "later"]
