@@ -7,7 +7,7 @@ fn rows_below_header(text: Str) -> List<List<Text>> { copy csv.rows(text, ',')[1
 
 test "the account lists each changed time once, and nothing else" (world: World) {
   approved = world.approved()
-  remodeled = remodel(approved, world.tolerances(), 1)
+  remodeled = remodel(approved, world.tolerances(), world.limits(), 1)
 
   var expected = List<List<Text>>()
   for at, table in approved.tables {
@@ -35,7 +35,7 @@ fn with_two_references(world: World) -> Dataset {
   Approved { kinds, tables } = world.approved()
   var joined = Dataset { kinds, references: [], towns: [] }
   for half in tables.chunks(2) {
-    part = remodel(Approved { kinds, tables: half }, world.tolerances(), 1)
+    part = remodel(Approved { kinds, tables: half }, world.tolerances(), world.limits(), 1)
     joined.towns.append(part.towns.map(town => Town { ..town, reference: joined.references.size }))
     joined.references.extend(part.references)
   }

@@ -2,6 +2,7 @@
 // from the other. Sizes are counted in stored numbers. Every pair of towns is measured, so this is
 // a quick estimate of what the fit will need, and is never below it.
 import parallel
+import ./limits { DailyTolerances, Limit, tighten }
 import ./timetable { Day, Timetable }
 import ./tolerance { Tolerance, window }
 
@@ -23,8 +24,8 @@ data Choices { low: Int, high: Int }
 const no_choices = Choices { low: Int.min_value(), high: Int.min_value() }
 
 // Each table's days are in order.
-pub fn measure(tables: [Timetable], tolerances: [Tolerance]) -> Sizes {
-  flats = tables.map(table => flatten(table, tolerances))
+pub fn measure(tables: [Timetable], tolerances: [Tolerance], limits: [Limit]) -> Sizes {
+  flats = parallel.map(tables, table => flatten(table, tighten(table, tolerances, limits)))
   Sizes {
     tables: tables.map(table => table.days.size * (1 + tolerances.size)),
     towns: parallel.map(flats, reference => {
@@ -33,9 +34,10 @@ pub fn measure(tables: [Timetable], tolerances: [Tolerance]) -> Sizes {
   }
 }
 
-fn flatten(table: Timetable, tolerances: [Tolerance]) -> Flat {
+fn flatten(table: Timetable, daily: DailyTolerances) -> Flat {
   var cells = List<Cell>()
-  for _, times in table.days {
+  for day, times in table.days {
+    tolerances = daily[day]
     for kind, approved in times {
       allowed = window(times, tolerances, kind)
       cells.push(Cell {

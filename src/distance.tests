@@ -12,7 +12,7 @@ fn table_of(minutes: [Minute?]) -> Timetable {
 
 fn entries(town: [Minute?], tolerance: Tolerance) -> Int {
   reference = table_of([300, 301, 303, none, 306, 307])
-  measure([reference, table_of(town)], [tolerance]).towns[0][1] / entry_size
+  measure([reference, table_of(town)], [tolerance], []).towns[0][1] / entry_size
 }
 
 test "a town that moves with its reference needs one entry, however far away it is" {
@@ -31,5 +31,5 @@ test "each day that the reference lacks needs an entry" {
 }
 
 test "a table's size is its days and its times" {
-  expect measure([table_of([300, none, 303])], [Tolerance {}]).tables == [4]
+  expect measure([table_of([300, none, 303])], [Tolerance {}], []).tables == [4]
 }

@@ -144,7 +144,7 @@ fn build(files: [cli.File], options: Build) {
         and any read_tolerances(given, kinds) returned tolerances {
           given == options.tolerances
             and kinds == approved.kinds
-            and keeps_every_rule(approved, tolerances, saved)
+            and keeps_every_rule(approved, tolerances, [], saved)
         }
     }
   }
@@ -163,7 +163,7 @@ fn build(files: [cli.File], options: Build) {
 
   approved = read_tables(files)
   tolerances = read_tolerances(options.tolerances, approved.kinds)
-  remodeled = remodel(approved, tolerances, options.max_references)
+  remodeled = remodel(approved, tolerances, [], options.max_references)
   account = Account.new(approved, remodeled)
   save(options.out.path(), remodeled, account) catch e {
     fail Failure.file_trouble("can't create {options.out}: {e}")

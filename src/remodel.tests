@@ -1,12 +1,12 @@
 import ./timetable { Times }
-import ./worlds { World }
+import ./worlds { World, covers }
 
 type FewReferences = Int where 1 <= it <= 3
 
 test "every rule holds for any tables" (world: World, max_references: FewReferences) {
   approved = world.approved()
   tolerances = world.tolerances()
-  remodeled = remodel(approved, tolerances, max_references)
+  remodeled = remodel(approved, tolerances, world.limits(), max_references)
   expect remodeled.references.size <= max_references
   expect remodeled.references.all(reference => approved.tables.has(reference))
   expect remodeled.towns.map(town => town.name) == approved.tables.map(table => table.town)
@@ -23,6 +23,10 @@ test "every rule holds for any tables" (world: World, max_references: FewReferen
       expect shown.size == 3 and shown.is_sorted() and 0 <= shown[0] and shown[2] < 24 * 60
       for kind in 0..3 {
         expect -tolerances[kind].earlier <= shown[kind] - times[kind] <= tolerances[kind].later
+        for limit in world.limits().filter(limit => covers(limit, town.name, day, kind)) {
+          expect -limit.most.earlier <= shown[kind] - times[kind] <= limit.most.later
+        }
+
         if kind > 0 and times[kind - 1] < times[kind] { expect shown[kind - 1] < shown[kind] }
         if town.name == reference.town { expect shown[kind] == times[kind] }
       }
@@ -33,8 +37,9 @@ test "every rule holds for any tables" (world: World, max_references: FewReferen
 test "an exception is the approved time, and is only made where the offset misses" (world: World) {
   approved = world.approved()
   tolerances = world.tolerances()
-  remodeled = remodel(approved, tolerances, 1)
+  remodeled = remodel(approved, tolerances, world.limits(), 1)
   for at, town in remodeled.towns {
+    daily = tighten(approved.tables[at], tolerances, world.limits())
     for kind, adjustment in town.adjustments {
       for day, minute in adjustment.exceptions {
         times = approved.tables[at].days[day]
@@ -42,7 +47,7 @@ test "an exception is the approved time, and is only made where the offset misse
 
         by_offset =
           offset_time(remodeled.references[0], adjustment.offsets, day, kind) else continue
-        expect not window(times, tolerances, kind).has(by_offset)
+        expect not window(times, daily[day], kind).has(by_offset)
       }
     }
   }
@@ -50,10 +55,10 @@ test "an exception is the approved time, and is only made where the offset misse
 
 test "the grouping's estimate is never below what the fit needs" (world: World) {
   tables = world.approved().tables
-  sizes = distance.measure(tables, world.tolerances())
+  sizes = distance.measure(tables, world.tolerances(), world.limits())
   for reference in 0..tables.size {
     for at, table in tables {
-      town = remodel_town(table, world.tolerances(), tables, reference)
+      town = remodel_town(table, world.tolerances(), world.limits(), tables, reference)
       entries = town.adjustments.sum(each => each.offsets.size + each.exceptions.size)
       expect 2 * entries <= sizes.towns[reference][at]
     }
@@ -79,8 +84,64 @@ test "towns are grouped by how their times move, and not by how close they are" 
     ],
   }
 
-  remodeled = remodel(approved, [Tolerance {}], 5)
+  remodeled = remodel(approved, [Tolerance {}], [], 5)
   expect remodeled.references.map(reference => reference.town) == ["North A", "South A"]
   expect remodeled.towns.map(town => town.reference) == [0, 0, 0, 1, 1]
   expect remodeled.towns[4].adjustments == [Adjustment { offsets: [(0, 100)], exceptions: Map() }]
+}
+
+test "the order of the limits, and repeating them, make no difference" (world: World) {
+  (approved, tolerances, limits) = (world.approved(), world.tolerances(), world.limits())
+  expect remodel(approved, tolerances, limits.reversed() + limits.first_items(2), 2).to_json()
+    == remodel(approved, tolerances, limits, 2).to_json()
+}
+
+test "a limit that covers everything is the same as a tighter tolerance" (world: World) {
+  everywhere = Limit { most: Tolerance { earlier: 1, later: 2 } }
+  tighter = world.tolerances()
+    .map(each => Tolerance { earlier: min(each.earlier, 1), later: min(each.later, 2) })
+
+  expect remodel(world.approved(), world.tolerances(), [everywhere], 2)
+    == remodel(world.approved(), tighter, [], 2)
+}
+
+// Makes a table from day 0.
+fn table_of(town: Str, days: [Times]) -> Timetable {
+  var table = Timetable { town, days: Map() }
+  for day, times in days { table.days[day] = times }
+  table
+}
+
+// Returns Solo's entries from Bogor, whose times are always 300 and 400.
+fn solo_adjustments(days: [Times], tolerances: [Tolerance], limits: [Limit]) -> List<Adjustment> {
+  bogor = table_of("Bogor", days.map(_ => [300, 400]))
+  remodel_town(table_of("Solo", days), tolerances, limits, [bogor], 0).adjustments
+}
+
+test "the fit sees the limits, and a range runs across a limit's edge" {
+  days: List<Times> = [[303, 400], [304, 400], [303, 400], [304, 400], [303, 400], [303, 400]]
+  tolerances = [Tolerance { earlier: 1, later: 1 }, Tolerance {}]
+  expect solo_adjustments(days, tolerances, [])[0]
+    == Adjustment { offsets: [(0, 3)], exceptions: Map() }
+  expect solo_adjustments(days, tolerances, [Limit { most: Tolerance {}, first: 3, last: 3 }])[0]
+    == Adjustment { offsets: [(0, 4)], exceptions: Map() }
+}
+
+test "a time gets the minutes that its limited neighbor can't use, on just those days" {
+  // On days 1 and 3, the first offset would take 4 of the 5 minutes between the two times.
+  days: List<Times> = [[304, 320], [300, 305], [304, 320], [300, 305], [304, 320]]
+  tolerances = [Tolerance { later: 4 }, Tolerance { earlier: 4 }]
+  limit = Limit { kind: 1, most: Tolerance {}, town: "Solo", last: 1 }
+  expect solo_adjustments(days, tolerances, [])[0].exceptions.keys() == [1, 3]
+  expect solo_adjustments(days, tolerances, [limit])[0].exceptions.keys() == [3]
+}
+
+test "the references are chosen with the limits in view" {
+  steady = table_of("Bogor", List.filled_by(30, _ => [300]))
+  wobbly = table_of("Solo", List.filled_by(30, day => [280 + day % 2]))
+  approved = Approved { kinds: ["subuh"], tables: [steady, wobbly] }
+  town = each("Bogor", "Solo")
+  limit = Limit { most: Tolerance {}, town }
+  remodeled = remodel(approved, [Tolerance { later: 1 }], [limit], 1)
+  expect remodeled.references.map(table => table.town) == [town]
 }

@@ -1,5 +1,6 @@
 // The publisher's rules, in terms of the times that a town's people are shown.
 import ./dataset { Dataset, Town }
+import ./limits { Limit }
 import ./timetable { Approved, Day, Timetable, last_minute }
 import ./tolerance { Tolerance }
 
@@ -7,6 +8,7 @@ import ./tolerance { Tolerance }
 pub spec fn keeps_every_rule(
   approved: Approved,
   tolerances: [Tolerance],
+  limits: [Limit],
   dataset: Dataset,
 ) -> Bool {
   dataset.kinds == approved.kinds
@@ -17,6 +19,7 @@ pub spec fn keeps_every_rule(
       town.name == table.town
         and dataset.references.get(town.reference) is some(reference)
         and keeps_tolerances(table, tolerances, town, reference)
+        and keeps_limits(table, limits, town, reference)
         and keeps_order(table, town, reference)
         and fills_no_day(table, town, reference)
         and has_exact_exceptions(table, town)
@@ -36,6 +39,24 @@ pub spec fn keeps_tolerances(
         and town.time_on(reference, day, kind) is some(shown)
         and -tolerances[kind].earlier <= shown - times[kind] <= tolerances[kind].later
         and 0 <= shown <= last_minute
+    }
+  }
+}
+
+// No time moves further, either way, than any limit that covers it allows.
+pub spec fn keeps_limits(
+  approved: Timetable,
+  limits: [Limit],
+  town: Town,
+  reference: Timetable,
+) -> Bool {
+  every day, times in approved.days {
+    every kind in 0..times.size {
+      town.time_on(reference, day, kind) is some(shown) and every limit in limits {
+        if limit.covers(approved.town, day, kind) {
+          -limit.most.earlier <= shown - times[kind] <= limit.most.later
+        }
+      }
     }
   }
 }
