@@ -8,6 +8,8 @@ import ./account { Account }
 import ./dataset { Dataset }
 import ./expand
 import ./grouping { ReferenceLimit }
+import ./limits { Limit }
+import ./limits_file
 import ./names { town_key }
 import ./remodel { remodel }
 import ./rules { keeps_every_rule }
@@ -26,6 +28,7 @@ type TableFiles = List<cli.File> where it.size > 0, "name at least one file of t
 data Build {
   out: cli.File,                        // the folder to create
   tolerances: cli.File?,                // how far each time may move; without this, none may
+  limits: cli.File?,                    // tighter limits for some times, towns and dates
   max_references: ReferenceLimit = 12,  // use at most N reference tables
 }
 
@@ -39,6 +42,7 @@ Expand is cli.Cli { town as "--town NAME" }
 Build is cli.Cli {
   out as "-o --out FOLDER"
   tolerances as "-t --tolerances FILE"
+  limits as "--limits FILE"
   max_references as "--max-references N"
 }
 
@@ -99,6 +103,20 @@ fn read_tolerances(given: cli.File?, kinds: [Text]) -> List<Tolerance> {
   tolerance.read(text, kinds) catch e { fail bad_file(file, e) }
 }
 
+// There are no limits only if no file is given.
+fn read_limits(given: cli.File?, approved: Approved) -> List<Limit> {
+  claim if succeeds and given is none { result.size == 0 }
+  claim if succeeds and given is some(file) {
+    any read_text(named) returned text {
+      named == file and limits_file.are_read_from(result, text, approved)
+    }
+  }
+
+  file = given else return []
+  text = read_text(file)
+  limits_file.read(text, approved) catch e { fail bad_file(file, e) }
+}
+
 // The folder appears whole or not at all, and never replaces one that has anything in it.
 fn save(out: Path, remodeled: Dataset, account: Account) {
   claim never uses files except [file_trees.save_tree_with, add_file]
@@ -144,7 +162,11 @@ fn build(files: [cli.File], options: Build) {
         and any read_tolerances(given, kinds) returned tolerances {
           given == options.tolerances
             and kinds == approved.kinds
-            and keeps_every_rule(approved, tolerances, [], saved)
+            and any read_limits(limits_given, limited) returned limits {
+              limits_given == options.limits
+                and identical(limited, approved)
+                and keeps_every_rule(approved, tolerances, limits, saved)
+            }
         }
     }
   }
@@ -163,7 +185,8 @@ fn build(files: [cli.File], options: Build) {
 
   approved = read_tables(files)
   tolerances = read_tolerances(options.tolerances, approved.kinds)
-  remodeled = remodel(approved, tolerances, [], options.max_references)
+  limits = read_limits(options.limits, approved)
+  remodeled = remodel(approved, tolerances, limits, options.max_references)
   account = Account.new(approved, remodeled)
   save(options.out.path(), remodeled, account) catch e {
     fail Failure.file_trouble("can't create {options.out}: {e}")

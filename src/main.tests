@@ -322,6 +322,7 @@ test "a ditto mark in quotes doesn't become a town" with scenarios {
 test "an option that's given twice is refused, and not ignored" with scenarios {
   (command, option) = each(
     ("build tables.csv -t strict.csv -t tolerances.csv -o out", "--tolerances"),
+    ("build tables.csv --limits first.csv --limits second.csv -o out", "--limits"),
     ("build tables.csv -o first -o out", "--out"),
     ("build tables.csv -o out --max-references 1 --max-references 2", "--max-references"),
     ("expand built/dataset.json --town Bogor --town Solo", "--town"),
@@ -370,5 +371,119 @@ test "two builds into one folder don't mix their files" with scenarios {
     check_concurrent("build tables.csv -t tolerances.csv -o out", "build tables.csv -o out", busy: [
       "busy",
     ])
+  })
+}
+
+// Ramadan starts on 8 February, and Solo lacks the 4th.
+const february_csv = """
+  town,date,subuh,maghrib
+  Bogor,2027-02-04,04:36,18:21
+  Bogor,2027-02-05,04:36,18:21
+  Bogor,2027-02-06,04:37,18:21
+  Bogor,2027-02-07,04:37,18:20
+  Bogor,2027-02-08,04:37,18:20
+  Bogor,2027-02-09,04:38,18:20
+  Bogor,2027-02-10,04:38,18:20
+  Bogor,2027-02-11,04:38,18:19
+  Bogor,2027-02-12,04:39,18:19
+  Depok,2027-02-04,04:37,18:20
+  Depok,2027-02-05,04:37,18:20
+  Depok,2027-02-06,04:38,18:20
+  Depok,2027-02-07,04:38,18:19
+  Depok,2027-02-08,04:38,18:19
+  Depok,2027-02-09,04:39,18:19
+  Depok,2027-02-10,04:39,18:19
+  Depok,2027-02-11,04:39,18:18
+  Depok,2027-02-12,04:40,18:18
+  Solo,2027-02-05,04:19,18:06
+  Solo,2027-02-06,04:19,18:05
+  Solo,2027-02-07,04:20,18:04
+  Solo,2027-02-08,04:20,18:04
+  Solo,2027-02-09,04:20,18:05
+  Solo,2027-02-10,04:21,18:05
+  Solo,2027-02-11,04:21,18:04
+  Solo,2027-02-12,04:22,18:04
+
+  """
+
+const limits_header = "time,earlier,later,town,from,to\n"
+const ramadan_row = "maghrib,0,0,*,2027-02-08,2027-03-09\n"
+const solo_rows = "*,3,3,Solo,*,*\nSubuh,0,1,solo,*,2027-02-09\nsubuh,1,0,Solo,2027-02-09,*\n"
+const looser_csv = "time,earlier,later\nsubuh,1,1\nmaghrib,0,1\n"
+
+fn build_february(limit_rows: Str, tolerances: Str = tolerances_csv) -> CommandResult {
+  write_file("february.csv", february_csv)
+  write_file("tolerances.csv", tolerances)
+  write_file("limits.csv", limits_header + limit_rows)
+  run_command("build february.csv -t tolerances.csv --limits limits.csv -o out --max-references 1")
+}
+
+test "a limit keeps Ramadan's maghribs exact, and the other times may still move" with scenarios {
+  with_tool(() => {
+    expect build_february(ramadan_row).exit_code == 0
+    expect run_command("expand out/dataset.json --town Solo").stdout == """
+      town,date,subuh,maghrib
+      Solo,2027-02-05,04:19,18:06
+      Solo,2027-02-06,04:20,18:06
+      Solo,2027-02-07,04:20,18:05
+      Solo,2027-02-08,04:20,18:04
+      Solo,2027-02-09,04:21,18:05
+      Solo,2027-02-10,04:21,18:05
+      Solo,2027-02-11,04:21,18:04
+      Solo,2027-02-12,04:22,18:04
+
+      """
+  })
+}
+
+test "where limits overlap, the least holds in each direction" with scenarios {
+  with_tool(() => {
+    expect build_february(solo_rows, looser_csv).exit_code == 0
+    expect run_command("expand out/dataset.json --town Solo").stdout == """
+      town,date,subuh,maghrib
+      Solo,2027-02-05,04:19,18:06
+      Solo,2027-02-06,04:20,18:06
+      Solo,2027-02-07,04:20,18:05
+      Solo,2027-02-08,04:20,18:05
+      Solo,2027-02-09,04:20,18:05
+      Solo,2027-02-10,04:21,18:05
+      Solo,2027-02-11,04:21,18:04
+      Solo,2027-02-12,04:22,18:04
+
+      """
+  })
+}
+
+test "without tolerances, a limit lets nothing move" with scenarios {
+  with_tool(() => {
+    write_file("limits.csv", limits_header + "*,1,1,*,*,*\n")
+    expect run_command("build tables.csv --limits limits.csv -o out").exit_code == 0
+    expect run_command("expand out/dataset.json") == CommandResult { stdout: approved_csv }
+  })
+}
+
+test "a limit that would do nothing is refused, and nothing is written" with scenarios {
+  (rows, complaint) = each(
+    (
+      "subuh,0,0,*,2027-02-08,2027-03-09\nmaghrib,0,0,*,2026-02-19,2026-03-20\n",
+      "3: this row covers no approved time",
+    ),
+    (
+      "*,0,0,Bogor,2027-02-04,2027-02-04\n*,0,0,Solo,2027-02-04,2027-02-04\n",
+      "3: this row covers no approved time",
+    ),
+    ("maghrib,0,0,Sollo,*,*\n", `2: "Sollo" isn't one of the tables' towns`),
+    (
+      "subuh,0,0,Solo,2027-02-08,2027-03-09\nmaghrib,0,0,,2027-02-08,2027-03-09\n",
+      `3: the "town" cell is blank`,
+    ),
+    ("", "1: there are no rows below the header"),
+  )
+
+  with_tool(() => {
+    expect build_february(rows) == refusal(1, "limits.csv:{complaint}")
+    expect read_file("out/dataset.json") is none
+    expect run_command("build tables.csv --limits absent.csv -o out")
+      == refusal(2, "absent.csv: no such file or folder")
   })
 }

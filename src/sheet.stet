@@ -1,4 +1,4 @@
-// What the two kinds of input file share: both are CSV with a header, often from a spreadsheet.
+// What the input files share: all are CSV with a header, often from a spreadsheet.
 import csv
 import unicode
 

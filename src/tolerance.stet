@@ -82,11 +82,7 @@ pub fn read(text: Str, kinds: [Text]) -> List<Tolerance> {
       any cells in done { states(cells, name, tolerance) }
     }
 
-    name = unicode.name_key(row.cells[0])
-    if not kinds.has(name) {
-      fail row.mistake("\"{row.cells[0]}\" isn't one of the tables' times: {kinds.join(", ")}")
-    }
-
+    name = kinds[read_kind(row, kinds)]
     if stated.has(name) { fail row.mistake("{name} is listed twice") }
     stated[name] = Tolerance { earlier: read_minutes(row, 1), later: read_minutes(row, 2) }
     prove states(cells_of(row.cells), name, stated[name])
@@ -96,7 +92,13 @@ pub fn read(text: Str, kinds: [Text]) -> List<Tolerance> {
   kinds.map(name => stated.get(name) else Tolerance {})
 }
 
-fn read_minutes(row: Row, column: Size) -> Size {
+// Returns the position of the kind that's named in the row's first cell.
+pub fn read_kind(row: Row, kinds: [Text]) -> Size {
+  kinds.find(unicode.name_key(row.cells[0]))
+    else fail row.mistake("\"{row.cells[0]}\" isn't one of the tables' times: {kinds.join(", ")}")
+}
+
+pub fn read_minutes(row: Row, column: Size) -> Size {
   cell = row.cells[column]
   if cell.parse_digits(10) is some(number) and Size.of(number) is some(minutes) { return minutes }
   fail row.mistake("\"{cell}\" isn't a number of minutes such as 0 or 2")
