@@ -1,9 +1,13 @@
-// The publisher's account of a dataset, as three CSV files that go town by town.
+// The publisher's account of a dataset, as three CSV files that go town by town, and a fourth that
+// goes limit by limit if there are any.
 part account_rules
 
+import parallel
 import ./changes { Change, are_the_changes, find_changes }
+import ./compliance { Tally, tally }
 import ./coverage { Coverage, find_coverage }
 import ./dataset { Dataset, Town, offset_time }
+import ./limits { Limit }
 import ./report { Report, has_rows }
 import ./sheet { Cells, cells_of }
 import ./timetable { Approved, Day, Timetable, clock_text, date_text }
@@ -19,22 +23,37 @@ const towns_header: List<Text> = [
   "most_later",
 ]
 
-// There's a list of changes, and a count of missing days, for each of the dataset's towns.
-pub type Account { dataset: read Dataset, changes: List<List<Change>>, coverage: Coverage }
+const compliance_header: List<Text> = [
+  "time", "earlier", "later", "town", "from", "to", "covered", "changed", "most_earlier",
+  "most_later",
+]
+
+// There's a list of changes, and a count of missing days, for each of the dataset's towns, and a
+// tally for each limit.
+pub type Account {
+  dataset: read Dataset,
+  changes: List<List<Change>>,
+  coverage: Coverage,
+  limits: [Limit],
+  tallies: List<Tally>,
+}
   claim @changes.size == @dataset.towns.size
   claim @coverage.missing_days.size == @dataset.towns.size
 
-pub fn Account.new(approved: Approved, dataset: Dataset) -> Account {
+pub fn Account.new(approved: Approved, limits: [Limit], dataset: Dataset) -> Account {
   proved require has_same_towns(approved, dataset)
-  claim result.is_about(approved, dataset)
+  claim result.is_about(approved, limits, dataset)
 
   changes = List.filled_by(dataset.towns.size, at => {
     town = dataset.towns[at]
     find_changes(approved.tables[at], town, dataset.references[town.reference])
   })
 
-  Account { dataset, changes, coverage: find_coverage(approved.tables) }
+  tallies = parallel.map(limits, limit => tally([limit], approved.tables, changes))
+  Account { dataset, changes, coverage: find_coverage(approved.tables), limits, tallies }
 }
+
+pub fn Account.has_limits(self) -> Bool { not @limits.is_empty() }
 
 pub fn Account.summary(self) -> Text {
   claim @is_summary(result)
@@ -132,6 +151,32 @@ pub fn Account.towns_csv(self) -> Text {
   }
 
   out.finish()
+}
+
+// Has a row for each limit, in the publisher's order.
+pub fn Account.compliance_csv(self) -> Text {
+  claim @is_compliance_csv(result)
+
+  var out = Report.new(compliance_header)
+  for at, limit in @limits {
+    invariant out.rows() == @compliance_rows(at)
+
+    Tally { covered, changed, most_earlier, most_later } = @tallies[at]
+    out.add([
+      if limit.kind is some(kind) { @dataset.kinds[kind] } else { "*" },
+      "{limit.most.earlier}",
+      "{limit.most.later}",
+      limit.town else "*",
+      if limit.first is some(day) { date_text(day) } else { "*" },
+      if limit.last is some(day) { date_text(day) } else { "*" },
+      "{covered}",
+      "{changed}",
+      "{most_earlier}",
+      "{most_later}",
+    ])
+  }
+
+  out.finish_with_bare_stars()
 }
 
 // Returns the day and the kind of each exception, in order.

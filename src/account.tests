@@ -1,7 +1,8 @@
 import csv
 import json
 import ./remodel { remodel }
-import ./worlds { World }
+import ./tolerance { Tolerance }
+import ./worlds { World, covers }
 
 fn rows_below_header(text: Str) -> List<List<Text>> { copy csv.rows(text, ',')[1..] }
 
@@ -27,7 +28,8 @@ test "the account lists each changed time once, and nothing else" (world: World)
     }
   }
 
-  expect rows_below_header(Account.new(approved, remodeled).changes_csv()) == expected
+  expect rows_below_header(Account.new(approved, world.limits(), remodeled).changes_csv())
+    == expected
 }
 
 // Worlds are so small that a second reference seldom pays, so each half is remodeled by itself.
@@ -59,7 +61,7 @@ test "each town's changes are measured from its own table and reference" (world:
     }
   }
 
-  listed = rows_below_header(Account.new(approved, remodeled).changes_csv())
+  listed = rows_below_header(Account.new(approved, world.limits(), remodeled).changes_csv())
   expect listed.map(row => row[..5].join("|")) == expected
 }
 
@@ -84,7 +86,8 @@ test "exceptions are listed by town, by date and in the order of the day" (world
     }
   }
 
-  expect rows_below_header(Account.new(approved, remodeled).exceptions_csv()) == expected
+  expect rows_below_header(Account.new(approved, world.limits(), remodeled).exceptions_csv())
+    == expected
 }
 
 test "each town has its own reference and its own totals" (world: World) {
@@ -113,8 +116,45 @@ test "each town has its own reference and its own totals" (world: World) {
     expected.push("{town.name}|{reference.town}|{counts.map(count => "{count}").join("|")}")
   }
 
-  listed = rows_below_header(Account.new(approved, remodeled).towns_csv())
+  listed = rows_below_header(Account.new(approved, world.limits(), remodeled).towns_csv())
   expect listed.map(row => row.join("|")) == expected
+}
+
+// Returns the shift of each approved time that any of the limits covers, even if it's 0.
+fn limited_shifts(approved: Approved, limits: [Limit], remodeled: Dataset) -> List<Int> {
+  var shifts = List<Int>()
+  for at, town in remodeled.towns {
+    for day, times in approved.tables[at].days {
+      for kind, minute in times {
+        if not limits.any(limit => covers(limit, town.name, day, kind)) { continue }
+        shown = town.time_on(remodeled.references[town.reference], day, kind) else panic("lost")
+        shifts.push(shown - minute)
+      }
+    }
+  }
+
+  shifts
+}
+
+test "each limit's counts are true of the dataset, even one that ignored the limits" (
+  world: World,
+) {
+  approved = world.approved()
+  remodeled = if each(true, false) {
+    with_two_references(world)
+  } else {
+    remodel(approved, world.tolerances(), [], 1)
+  }
+
+  expected = world.limits().map(limit => {
+    shifts = limited_shifts(approved, [limit], remodeled)
+    most_earlier = shifts.map(shift => max(-shift, 0)).max() else 0
+    most_later = shifts.map(shift => max(shift, 0)).max() else 0
+    "{shifts.size}|{shifts.count(shift => shift != 0)}|{most_earlier}|{most_later}"
+  })
+
+  listed = rows_below_header(Account.new(approved, world.limits(), remodeled).compliance_csv())
+  expect listed.map(row => row[6..].join("|")) == expected
 }
 
 test "an exception gives its reason, and a town's name can't run as a formula" {
@@ -129,10 +169,13 @@ test "an exception gives its reason, and a town's name can't run as a formula" {
       + `"adjustments":[{"offsets":[[0,-1]],"exceptions":[[1,297],[3,305]]}]}]}`
   )
 
-  account = Account.new(approved, remodeled)
+  limits = [Limit { kind: 0, most: Tolerance { earlier: 5 }, town: "=1+1", first: 0 }]
+  account = Account.new(approved, limits, remodeled)
   expect rows_below_header(account.exceptions_csv()).map(row => row.join("|")) == [
     "'=1+1|1970-01-02|subuh|04:57|the offset is 2 min too late",
     "'=1+1|1970-01-04|subuh|05:05|the reference lacks this day",
   ]
   expect rows_below_header(account.towns_csv())[0].join("|") == "'=1+1|Solo|3|1|1|2|1|2|0"
+  expect rows_below_header(account.compliance_csv())[0].join("|")
+    == "subuh|5|0|'=1+1|1970-01-01|*|3|1|2|0"
 }

@@ -2,8 +2,9 @@
 part of account
 
 // Each town is paired with the changes from its own approved table, by its own reference, and
-// with the days that its table lacks.
-pub spec fn Account.is_about(self, approved: Approved, dataset: Dataset) -> Bool {
+// with the days that its table lacks. Each limit is paired with the tally of the times that it
+// covers.
+pub spec fn Account.is_about(self, approved: Approved, limits: [Limit], dataset: Dataset) -> Bool {
   identical(@dataset, dataset)
     and has_same_towns(approved, dataset)
     and @coverage.is_true_of(approved.tables)
@@ -12,6 +13,9 @@ pub spec fn Account.is_about(self, approved: Approved, dataset: Dataset) -> Bool
       dataset.references.get(town.reference) is some(reference)
         and are_the_changes(@changes[at], approved.tables[at], town, reference)
     }
+    and @limits == limits
+    and @tallies.size == limits.size
+    and every at, limit in limits { @tallies[at].is_true_of([limit], approved.tables, @changes) }
 }
 
 spec fn has_same_towns(approved: Approved, dataset: Dataset) -> Bool {
@@ -122,5 +126,31 @@ spec fn Account.town_row(self, town: Town, changes: [Change], missing_days: Int)
     signed_decimal(changes.size),
     signed_decimal(max(-(shifts.min() else 0), 0)),
     signed_decimal(max(shifts.max() else 0, 0)),
+  ]
+}
+
+// Below its header, the file has a row for each limit, in order, with its own tally.
+pub spec fn Account.is_compliance_csv(self, text: [u8]) -> Bool {
+  has_rows(text, @compliance_rows(@limits.size))
+}
+
+spec fn Account.compliance_rows(self, count: Int) -> List<Cells> {
+  (some(limit), some(counts)) =
+    (@limits.get(count - 1), @tallies.get(count - 1)) else return [cells_of(compliance_header)]
+  @compliance_rows(count - 1) + [@compliance_row(limit, counts)]
+}
+
+spec fn Account.compliance_row(self, limit: Limit, counts: Tally) -> Cells {
+  [
+    if limit.kind is some(kind) { @dataset.kinds.get(kind) else "" } else { "*" },
+    signed_decimal(limit.most.earlier),
+    signed_decimal(limit.most.later),
+    limit.town else "*",
+    if limit.first is some(day) { date_text(day) } else { "*" },
+    if limit.last is some(day) { date_text(day) } else { "*" },
+    signed_decimal(counts.covered),
+    signed_decimal(counts.changed),
+    signed_decimal(counts.most_earlier),
+    signed_decimal(counts.most_later),
   ]
 }

@@ -129,6 +129,7 @@ fn save(out: Path, remodeled: Dataset, account: Account) {
       or (name == "changes.csv" and account.is_changes_csv(text))
       or (name == "exceptions.csv" and account.is_exceptions_csv(text))
       or (name == "towns.csv" and account.is_towns_csv(text))
+      or (name == "compliance.csv" and account.has_limits() and account.is_compliance_csv(text))
   }
 
   options = system.TreeOptions {
@@ -142,6 +143,9 @@ fn save(out: Path, remodeled: Dataset, account: Account) {
     add_file(edit folder, "changes.csv", account.changes_csv())
     add_file(edit folder, "exceptions.csv", account.exceptions_csv())
     add_file(edit folder, "towns.csv", account.towns_csv())
+    if account.has_limits() {
+      add_file(edit folder, "compliance.csv", account.compliance_csv())
+    }
   })
 }
 
@@ -157,17 +161,16 @@ fn build(files: [cli.File], options: Build) {
 
   claim before save(_, saved, account) {
     any read_tables(named) returned approved {
-      named == files
-        and account.is_about(approved, saved)
-        and any read_tolerances(given, kinds) returned tolerances {
-          given == options.tolerances
-            and kinds == approved.kinds
-            and any read_limits(limits_given, limited) returned limits {
-              limits_given == options.limits
-                and identical(limited, approved)
-                and keeps_every_rule(approved, tolerances, limits, saved)
-            }
-        }
+      named == files and any read_tolerances(given, kinds) returned tolerances {
+        given == options.tolerances
+          and kinds == approved.kinds
+          and any read_limits(limits_given, limited) returned limits {
+            limits_given == options.limits
+              and identical(limited, approved)
+              and keeps_every_rule(approved, tolerances, limits, saved)
+              and account.is_about(approved, limits, saved)
+          }
+      }
     }
   }
 
@@ -187,7 +190,7 @@ fn build(files: [cli.File], options: Build) {
   tolerances = read_tolerances(options.tolerances, approved.kinds)
   limits = read_limits(options.limits, approved)
   remodeled = remodel(approved, tolerances, limits, options.max_references)
-  account = Account.new(approved, remodeled)
+  account = Account.new(approved, limits, remodeled)
   save(options.out.path(), remodeled, account) catch e {
     fail Failure.file_trouble("can't create {options.out}: {e}")
   }

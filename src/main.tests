@@ -487,3 +487,33 @@ test "a limit that would do nothing is refused, and nothing is written" with sce
       == refusal(2, "absent.csv: no such file or folder")
   })
 }
+
+const compliance_header =
+  "time,earlier,later,town,from,to,covered,changed,most_earlier,most_later\n"
+
+test "compliance.csv repeats each limit, spelled as in the dataset, with its counts"
+    with scenarios {
+  with_tool(() => {
+    expect build_february(solo_rows + ramadan_row + ramadan_row, looser_csv).exit_code == 0
+    expect read_file("out/compliance.csv")
+      == compliance_header
+        + "*,3,3,Solo,*,*,16,3,0,1\n"
+        + "subuh,0,1,Solo,*,2027-02-09,5,1,0,1\n"
+        + "subuh,1,0,Solo,2027-02-09,*,4,0,0,0\n"
+        + "maghrib,0,0,*,2027-02-08,2027-03-09,15,0,0,0\n".repeat(2)
+  })
+}
+
+test "without limits, there's no compliance.csv" with scenarios {
+  with_tool(() => {
+    expect run_command("build tables.csv -t tolerances.csv -o out").exit_code == 0
+    expect read_file("out/compliance.csv") is none
+  })
+}
+
+test "whatever fails, compliance.csv is written with the other files or not at all" with scenarios {
+  with_tool(() => {
+    write_file("limits.csv", limits_header + "subuh,0,0,Solo,*,*\n")
+    check_all_or_nothing("build tables.csv -t tolerances.csv --limits limits.csv -o out")
+  })
+}

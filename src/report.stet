@@ -41,6 +41,37 @@ pub fn Report.finish(take self) -> Text {
   @out.take_text()
 }
 
+// The writer quotes every cell of a row that has a `*`. This takes those quotes off again, unless
+// another cell needs them to guard it.
+pub fn Report.finish_with_bare_stars(take self) -> Text {
+  claim has_rows(result, (old self).rows())
+
+  guarded = @finish()
+  rows = read_back(guarded)
+  var bare = ""
+  for at, line in guarded.lines() {
+    if needs_guard(rows[at].filter(cell => cell != "*")) {
+      bare.add("{line}\n")
+    } else {
+      csv.add_exact_row(edit bare, rows[at], ',', :lf)
+    }
+  }
+
+  if read_back(bare) != rows { panic("only quotes were taken off") }
+  bare
+}
+
+fn needs_guard(cells: [Text]) -> Bool {
+  var guarded = csv.Writer.for_people(','), exact = csv.Writer.for_programs(',')
+  guarded.write_row(cells)
+  exact.write_row(cells)
+  guarded.take_text() != exact.take_text()
+}
+
+fn read_back(text: Str) -> List<List<Text>> {
+  csv.rows(text, ',') catch _ { panic("a report is valid CSV") }
+}
+
 // The text is valid CSV with just these rows, once any ' that guards against a formula is removed.
 pub spec fn has_rows(text: [u8], rows: [Cells]) -> Bool {
   found = csv.table_of(text, ',')
