@@ -29,13 +29,14 @@ const compliance_header: List<Text> = [
 ]
 
 // There's a list of changes, and a count of missing days, for each of the dataset's towns, and a
-// tally for each limit.
+// tally for each limit. `limited` is the tally of all the limits together.
 pub type Account {
   dataset: read Dataset,
   changes: List<List<Change>>,
   coverage: Coverage,
   limits: [Limit],
   tallies: List<Tally>,
+  limited: Tally,
 }
   claim @changes.size == @dataset.towns.size
   claim @coverage.missing_days.size == @dataset.towns.size
@@ -50,7 +51,8 @@ pub fn Account.new(approved: Approved, limits: [Limit], dataset: Dataset) -> Acc
   })
 
   tallies = parallel.map(limits, limit => tally([limit], approved.tables, changes))
-  Account { dataset, changes, coverage: find_coverage(approved.tables), limits, tallies }
+  limited = tally(limits, approved.tables, changes)
+  Account { dataset, changes, coverage: find_coverage(approved.tables), limits, tallies, limited }
 }
 
 pub fn Account.has_limits(self) -> Bool { not @limits.is_empty() }
@@ -61,12 +63,18 @@ pub fn Account.summary(self) -> Text {
   (first, last) = @coverage.period else panic("every file of tables has a row")
   towns = @dataset.towns
   time_count = towns.sum(town => day_count(town)) * @dataset.kinds.size
+  limited_line = if @has_limits() {
+    "\nLimited times changed: {@limited.changed} of {@limited.covered}"
+  } else {
+    ""
+  }
+
   """
     Towns: {towns.size}
     Reference tables: {@dataset.references.size}
     Offset ranges: {towns.sum(town => range_count(town))}
     Exceptions: {towns.sum(town => exception_count(town))}
-    Times changed: {@changes.sum(list => list.size)} of {time_count}
+    Times changed: {@changes.sum(list => list.size)} of {time_count}{limited_line}
     Period: {date_text(first)} to {date_text(last)}
     Missing days: {@coverage.missing_days.sum()}
     Towns with missing days: {@coverage.missing_days.count(days => days != 0)}

@@ -157,6 +157,22 @@ test "each limit's counts are true of the dataset, even one that ignored the lim
   expect listed.map(row => row[6..].join("|")) == expected
 }
 
+test "the summary counts each limited time once, and only if there are limits" (world: World) {
+  (approved, limits) = (world.approved(), world.limits())
+  if approved.tables.is_empty() { return }  // A file of tables needs a row.
+
+  remodeled = with_two_references(world)
+  shifts = limited_shifts(approved, limits, remodeled)
+  var expected = Account.new(approved, [], remodeled).summary().lines().map(line => copy line)
+  expect expected.size == 8
+  if not limits.is_empty() {
+    changed = shifts.count(shift => shift != 0)
+    expected.insert(5, "Limited times changed: {changed} of {shifts.size}")
+  }
+
+  expect Account.new(approved, limits, remodeled).summary() == expected.join("\n")
+}
+
 test "an exception gives its reason, and a town's name can't run as a formula" {
   approved = Approved {
     kinds: ["subuh"],

@@ -16,6 +16,7 @@ pub spec fn Account.is_about(self, approved: Approved, limits: [Limit], dataset:
     and @limits == limits
     and @tallies.size == limits.size
     and every at, limit in limits { @tallies[at].is_true_of([limit], approved.tables, @changes) }
+    and @limited.is_true_of(limits, approved.tables, @changes)
 }
 
 spec fn has_same_towns(approved: Approved, dataset: Dataset) -> Bool {
@@ -23,10 +24,21 @@ spec fn has_same_towns(approved: Approved, dataset: Dataset) -> Bool {
     and every at, town in dataset.towns { town.name == approved.tables[at].town }
 }
 
-// The text ends with the period and the counts of missing days. The lines above are only tested.
+// The text ends with the limited times, if there are limits, and then the period and the counts of
+// missing days. The lines above are only tested.
 pub spec fn Account.is_summary(self, text: [u8]) -> Bool {
   (first, last) = @coverage.period else return false
-  ending: List<u8> = "\nPeriod: "
+  limited_line: List<u8> = if @limits.size == 0 {
+    ""
+  } else {
+    "\nLimited times changed: "
+      + signed_decimal(@limited.changed)
+      + " of "
+      + signed_decimal(@limited.covered)
+  }
+
+  ending: List<u8> = limited_line
+    + "\nPeriod: "
     + date_text(first)
     + " to "
     + date_text(last)

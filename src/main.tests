@@ -418,9 +418,17 @@ fn build_february(limit_rows: Str, tolerances: Str = tolerances_csv) -> CommandR
   run_command("build february.csv -t tolerances.csv --limits limits.csv -o out --max-references 1")
 }
 
+fn february_summary(limited: Str) -> CommandResult {
+  CommandResult {
+    stdout: "Towns: 3\nReference tables: 1\nOffset ranges: 6\nExceptions: 1\n"
+      + "Times changed: 4 of 52\nLimited times changed: {limited}\n"
+      + "Period: 2027-02-04 to 2027-02-12\nMissing days: 1\nTowns with missing days: 1\n",
+  }
+}
+
 test "a limit keeps Ramadan's maghribs exact, and the other times may still move" with scenarios {
   with_tool(() => {
-    expect build_february(ramadan_row).exit_code == 0
+    expect build_february(ramadan_row) == february_summary("0 of 15")
     expect run_command("expand out/dataset.json --town Solo").stdout == """
       town,date,subuh,maghrib
       Solo,2027-02-05,04:19,18:06
@@ -438,7 +446,7 @@ test "a limit keeps Ramadan's maghribs exact, and the other times may still move
 
 test "where limits overlap, the least holds in each direction" with scenarios {
   with_tool(() => {
-    expect build_february(solo_rows, looser_csv).exit_code == 0
+    expect build_february(solo_rows, looser_csv) == february_summary("4 of 16")
     expect run_command("expand out/dataset.json --town Solo").stdout == """
       town,date,subuh,maghrib
       Solo,2027-02-05,04:19,18:06
