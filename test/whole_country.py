@@ -117,6 +117,50 @@ def check_towns(folder, approved, shown, summary):
     ]
 
 
+def limit_rows():
+    """Ramadan is exact everywhere, and each town has three limits of its own, which may overlap."""
+    rng = random.Random(2)
+    rows = [[kind, 0, 0, "*", "2027-02-08", "2027-03-09"] for kind in ("imsak", "subuh", "maghrib")]
+    for number in list(range(514)) * 3:
+        first = datetime.date(2027, 1, 1) + datetime.timedelta(rng.randrange(350))
+        last = first + datetime.timedelta(rng.randrange(10, 60))
+        dates = [rng.choice([str(date)] * 9 + ["*"]) for date in (first, last)]
+        minutes = [rng.randrange(4), rng.randrange(4)]
+        rows.append([rng.choice(KINDS + ["*"]), *minutes, f"Town {number:03}", *dates])
+    return rows
+
+
+def check_limits(folder, approved, limits, summary):
+    shown = shown_rows(folder)
+    assert shown.keys() == approved.keys()
+    by_town = collections.defaultdict(list)
+    for at, limit in enumerate(limits):
+        by_town[limit[3]].append((at, limit))
+
+    shifts, limited = [[] for _ in limits], {}
+    for (town, date), day in shown.items():
+        assert day == sorted(set(day)), (town, date)
+        moves = {kind: now - was for kind, was, now in zip(KINDS, approved[town, date], day)}
+        assert all(-a <= moves[kind] <= b for kind, (a, b) in TOLERANCES.items()), (town, date)
+        today = str(date)
+        for at, (time, earlier, later, _, first, last) in by_town["*"] + by_town[town]:
+            if (first == "*" or first <= today) and (last == "*" or today <= last):
+                for kind in KINDS if time == "*" else [time]:
+                    assert -earlier <= moves[kind] <= later, (town, date, kind)
+                    shifts[at].append(moves[kind])
+                    limited[town, date, kind] = moves[kind]
+
+    expected = ["time,earlier,later,town,from,to,covered,changed,most_earlier,most_later"]
+    for limit, moved in zip(limits, shifts):
+        counts = [len(moved), len(moved) - moved.count(0), -min(moved + [0]), max(moved + [0])]
+        expected.append(",".join(map(str, limit + counts)))
+
+    assert pathlib.Path(folder, "compliance.csv").read_text().splitlines() == expected
+    changed = sum(shift != 0 for shift in limited.values())
+    assert changed > 0
+    assert summary.splitlines()[5] == f"Limited times changed: {changed} of {len(limited)}"
+
+
 approved = approved_rows()
 source = to_csv(approved)
 pathlib.Path("tables.csv").write_text(source)
@@ -150,6 +194,16 @@ check_exceptions("compact", approved)
 check_towns("compact", approved, shown, summary)
 assert run("expand", "compact/dataset.json") == to_csv(shown)
 
+limits = limit_rows()
+pathlib.Path("limits.csv").write_text(
+    "time,earlier,later,town,from,to\n" + "".join(",".join(map(str, row)) + "\n" for row in limits)
+)
+
+summary = run("build", "tables.csv", "-t", "tolerances.csv", "--limits", "limits.csv", "-o", "limited")
+print(summary)
+check_limits("limited", approved, limits, summary)
+
 # Storing every time as an exception would keep all the rules, so the size is checked too.
 assert os.path.getsize("compact/dataset.json") < len(source) / 20
+assert os.path.getsize("limited/dataset.json") < len(source) / 15
 assert os.path.getsize("exact/dataset.json") < len(source) / 3
