@@ -13,16 +13,12 @@ pub fn tally(limits: [Limit], tables: [Timetable], changes: [List<Change>]) -> T
 
   var covered = 0, shifts = List<Int>()
   for at, table in tables {
-    own = limits.filter(limit => limit.has_town(table.town))
-    if own.is_empty() { continue }
+    invariant covered == tables[..at].sum(done => covered_times(limits, done))
+    invariant shifts == covered_shifts(limits, tables, changes, at)
 
-    for day, times in table.days {
-      for kind in 0..times.size { covered += Int(is_limited(own, day, kind)) }
-    }
-
-    for change in changes[at] {
-      if is_limited(own, change.day, change.kind) { shifts.push(change.shift()) }
-    }
+    (count, moved) = tally_town(limits, table, changes[at])
+    covered += count
+    shifts.append(moved)
   }
 
   Tally {
@@ -33,7 +29,39 @@ pub fn tally(limits: [Limit], tables: [Timetable], changes: [List<Change>]) -> T
   }
 }
 
-fn is_limited(limits: [Limit], day: Day, kind: Size) -> Bool {
+// Returns how many of the town's times are covered, and the shift of each of those that changed.
+fn tally_town(limits: [Limit], table: Timetable, changes: [Change]) -> (Int, List<Int>) {
+  claim result.0 == covered_times(limits, table)
+  claim result.1 == town_shifts(limits, table.town, changes)
+
+  own = limits.filter(limit => limit.has_town(table.town))
+  prove every day: Day, kind: Int {
+    is_limited(own, day, kind) == any_covers(limits, table.town, day, kind)
+  }
+
+  if own.is_empty() { return (0, []) }
+
+  var covered = 0
+  for day, times in table.days { covered += count_limited(own, day, times.size) }
+
+  moved = changes.filter(change => is_limited(own, change.day, change.kind))
+  (covered, moved.map(change => change.shift()))
+}
+
+fn count_limited(limits: [Limit], day: Day, kind_count: Size) -> Int {
+  claim result == range_list(0, kind_count).count(kind => is_limited(limits, day, kind))
+
+  var count = 0
+  for kind in 0..kind_count {
+    invariant count == range_list(0, kind).count(done => is_limited(limits, day, done))
+
+    count += Int(is_limited(limits, day, kind))
+  }
+
+  count
+}
+
+fn is_limited(limits: [Limit], day: Day, kind: Int) -> Bool {
   limits.any(limit => limit.has_kind(kind) and limit.has_day(day))
 }
 
@@ -67,9 +95,12 @@ spec fn covered_shifts(
   count: Int,
 ) -> List<Int> {
   (some(table), some(listed)) = (tables.get(count - 1), changes.get(count - 1)) else return []
-  covered = listed.filter(change => any_covers(limits, table.town, change.day, change.kind))
-  covered_shifts(limits, tables, changes, count - 1)
-    + covered.map(change => change.shown - change.approved)
+  covered_shifts(limits, tables, changes, count - 1) + town_shifts(limits, table.town, listed)
+}
+
+spec fn town_shifts(limits: [Limit], town: Str, changes: [Change]) -> List<Int> {
+  covered = changes.filter(change => any_covers(limits, town, change.day, change.kind))
+  covered.map(change => change.shown - change.approved)
 }
 
 spec fn any_covers(limits: [Limit], town: Str, day: Int, kind: Int) -> Bool {

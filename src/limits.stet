@@ -13,7 +13,7 @@ pub data Limit {
 }
 
 pub fn Limit.has_town(self, name: Str) -> Bool { @town is not some(only) or only == name }
-pub fn Limit.has_kind(self, kind: Size) -> Bool { @kind is not some(only) or only == kind }
+pub fn Limit.has_kind(self, kind: Int) -> Bool { @kind is not some(only) or only == kind }
 pub fn Limit.has_day(self, day: Day) -> Bool { (@first else day) <= day <= (@last else day) }
 
 // This shares no code with the three tests above, so that it can check them.
@@ -34,12 +34,29 @@ pub fn tighten(table: Timetable, tolerances: [Tolerance], limits: [Limit]) -> Da
   }
 
   own = limits.filter(limit => limit.has_town(table.town))
-  Map.of(table.days.keys(), day => (day, tighten_day(tolerances, own, day)))
+  var daily = Map<Day, List<Tolerance>>()
+  for day, _ in table.days { daily[day] = tighten_day(tolerances, own, day) }
+  daily
 }
 
 fn tighten_day(tolerances: [Tolerance], limits: [Limit], day: Day) -> List<Tolerance> {
+  claim result.size == tolerances.size
+  claim every kind, least in result {
+    is_least(least, tolerances[kind], limits, limit => limit.has_day(day) and limit.has_kind(kind))
+  }
+
   var allowed = copy tolerances
-  for limit in limits {
+  for at, limit in limits {
+    invariant allowed.size == tolerances.size
+    invariant every kind, least in allowed {
+      is_least(
+        least,
+        tolerances[kind],
+        limits[..at],
+        done => done.has_day(day) and done.has_kind(kind),
+      )
+    }
+
     if not limit.has_day(day) { continue }
     for kind, edit each in allowed {
       if not limit.has_kind(kind) { continue }
@@ -60,10 +77,24 @@ pub spec fn are_the_least(
   day: Int,
 ) -> Bool {
   allowed.size == tolerances.size and every kind, least in allowed {
-    bounds = [tolerances[kind]]
-      + limits.filter(limit => limit.covers(town, day, kind)).map(limit => limit.most)
-    bounds.all(bound => least.earlier <= bound.earlier and least.later <= bound.later)
-      and bounds.any(bound => least.earlier == bound.earlier)
-      and bounds.any(bound => least.later == bound.later)
+    is_least(least, tolerances[kind], limits, limit => limit.covers(town, day, kind))
   }
+}
+
+spec fn is_least(
+  least: Tolerance,
+  tolerance: Tolerance,
+  limits: [Limit],
+  applies: fn(Limit) -> Bool,
+) -> Bool {
+  Tolerance { earlier, later } = least
+  earlier <= tolerance.earlier
+    and later <= tolerance.later
+    and every limit in limits {
+      if applies(limit) { earlier <= limit.most.earlier and later <= limit.most.later }
+    }
+    and (earlier == tolerance.earlier
+      or any limit in limits { applies(limit) and earlier == limit.most.earlier })
+    and (later == tolerance.later
+      or any limit in limits { applies(limit) and later == limit.most.later })
 }

@@ -20,10 +20,19 @@ pub fn read(text: Str, approved: Approved) -> List<Limit> {
 
   towns = Map.of(approved.tables, table => (unicode.name_key(table.town), table.town))
   var stated = List<Limit>()
+  spec var done = List<Cells>()
+  spec header = file.header
   while file.next() is some(row) {
+    invariant file.header == header and done.size == stated.size
+    invariant rows_in(text) == [cells_of(header.cells)] + done + file.remaining()
+    invariant every at, limit in stated {
+      states(done[at], limit, approved.kinds) and is_in_use(limit, approved)
+    }
+
     limit = read_row(row, approved.kinds, towns)
     if not covers_a_time(limit, approved) { fail row.mistake("this row covers no approved time") }
     stated.push(limit)
+    spec done = done + [cells_of(row.cells)]
   }
 
   if stated.is_empty() {
@@ -33,8 +42,10 @@ pub fn read(text: Str, approved: Approved) -> List<Limit> {
   stated
 }
 
-// `towns` has each town's name under its `name_key`.
 fn read_row(row: Row, kinds: [Text], towns: Map<Text, Text>) -> Limit {
+  proved require row.cells.size == 6 and is_by_key(towns)
+  claim if succeeds { states(cells_of(row.cells), result, kinds) }
+
   if row.cells.find_where(cell => cell.is_empty()) is some(blank) {
     fail row.mistake("the \"{columns[blank]}\" cell is blank")
   }
@@ -51,6 +62,9 @@ fn read_row(row: Row, kinds: [Text], towns: Map<Text, Text>) -> Limit {
 }
 
 fn read_town(row: Row, towns: Map<Text, Text>) -> Text? {
+  proved require is_by_key(towns)
+  claim if succeeds { states_town(row.cells[3], result) }
+
   cell = row.cells[3]
   if cell == "*" { return none }
   towns.get(unicode.name_key(cell))
@@ -58,6 +72,8 @@ fn read_town(row: Row, towns: Map<Text, Text>) -> Text? {
 }
 
 fn read_day(row: Row, column: Size) -> Day? {
+  claim if succeeds { states_day(row.cells[column], result) }
+
   cell = row.cells[column]
   if cell == "*" { return none }
   date =
@@ -67,6 +83,8 @@ fn read_day(row: Row, column: Size) -> Day? {
 
 // Every approved day has every kind of time, so the limit's kind makes no difference.
 fn covers_a_time(limit: Limit, approved: Approved) -> Bool {
+  claim result == is_in_use(limit, approved)
+
   approved.tables.any(table => {
     limit.has_town(table.town) and table.days.any((day, _) => limit.has_day(day))
   })
@@ -111,4 +129,8 @@ spec fn is_in_use(limit: Limit, approved: Approved) -> Bool {
   any table in approved.tables {
     any day, _ in table.days { limit.covers(table.town, day, limit.kind else 0) }
   }
+}
+
+spec fn is_by_key(towns: Map<Text, Text>) -> Bool {
+  every key, name in towns { key == key_of(name) }
 }

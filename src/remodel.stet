@@ -93,6 +93,10 @@ fn with_exceptions(
   kind: Size,
   take offsets: List<Offset>,
 ) -> Adjustment {
+  proved require every day, times in table.days {
+    daily.get(day) is some(tolerances) and kind < tolerances.size and times.size == tolerances.size
+  }
+
   claim result.offsets == old offsets
   claim stays_in_windows(table, daily, reference, kind, result)
   claim every day, minute in result.exceptions {

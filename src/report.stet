@@ -69,6 +69,10 @@ fn needs_guard(cells: [Text]) -> Bool {
 }
 
 fn read_back(text: Str) -> List<List<Text>> {
+  require not text.starts_with("\u{feff}")  // The reader would skip it.
+  claim csv.is_table(text, ',', Size.largest())
+  claim result.map(row => cells_of(row)) == csv.table_of(text, ',')
+
   csv.rows(text, ',') catch _ { panic("a report is valid CSV") }
 }
 
