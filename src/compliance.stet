@@ -52,11 +52,7 @@ fn count_limited(limits: [Limit], day: Day, kind_count: Size) -> Int {
   claim result == range_list(0, kind_count).count(kind => is_limited(limits, day, kind))
 
   var count = 0
-  for kind in 0..kind_count {
-    invariant count == range_list(0, kind).count(done => is_limited(limits, day, done))
-
-    count += Int(is_limited(limits, day, kind))
-  }
+  for kind in 0..kind_count { count += Int(is_limited(limits, day, kind)) }
 
   count
 }
