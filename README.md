@@ -1,7 +1,7 @@
 # prayer-offsets
 
 Remodels town-by-town prayer timetables as a few reference tables, with minute offsets and
-exceptions for each town, within the tolerances that the publisher sets.
+exceptions for each town, within the tolerances and limits that the publisher sets.
 
     stet build -o tmp/prayer-offsets
     tmp/prayer-offsets build sample/tables.csv --tolerances sample/tolerances.csv --out tmp/edition
@@ -37,10 +37,34 @@ direction. A kind that isn't listed may not move, and without `--tolerances`, no
     imsak,1,0
     maghrib,0,1
 
+**Limits** tighten the tolerances for some kinds of time, towns and dates. These keep imsak, subuh
+and maghrib exact everywhere in Ramadan, and every time exact in Jakarta all year:
+
+    time,earlier,later,town,from,to
+    imsak,0,0,*,2027-02-08,2027-03-09
+    subuh,0,0,*,2027-02-08,2027-03-09
+    maghrib,0,0,*,2027-02-08,2027-03-09
+    *,0,0,Jakarta,*,*
+
+Give them with `--limits`, beside your own tables, since the sample has only January:
+
+    tmp/prayer-offsets build 2027.csv -t tolerances.csv --limits ramadan.csv --out tmp/ramadan
+
+A row covers the approved times of its kind, in its town, from the one date to the other, both
+included. A `*` means every kind, every town, no first date or no last date. Names are matched
+ignoring only case and how an accent was typed. Each way, a time may move by the least of its
+tolerance and of every row that covers it. So a limit never loosens anything, and rows may overlap,
+repeat or come in any order.
+
+A limit that would silently do nothing is refused, with its file and line: an unknown kind or town,
+a blank cell, malformed minutes or dates, `from` after `to`, a row that covers no approved time
+(such as last year's Ramadan), a wrong header or a file with no rows. A row may reach beyond the
+tables, or be looser than the tolerance.
+
 ## What it writes
-`--out` names a new or empty folder, which gets all four files or none. An empty one is replaced by
-a new one, so it has to be your own, and can't be a link or be named as `.`. The folder that holds
-it has to exist.
+`--out` names a new or empty folder, which gets all its files or none: four, or five with
+`--limits`. An empty one is replaced by a new one, so it has to be your own, and can't be a link or
+be named as `.`. The folder that holds it has to exist.
 
 | File | What it holds |
 |-|-|
@@ -48,6 +72,7 @@ it has to exist.
 | changes.csv | Each time that changed: as approved, as shown, by how many minutes and which way. |
 | exceptions.csv | Each time that's stored outright, and why. An exception is always the approved time. |
 | towns.csv | Each town's reference, its days and missing days, its counts and its largest shifts. |
+| compliance.csv | Only with `--limits`: each limit, in your order, and how the times that it covers moved. |
 
 In dataset.json, a day is a count from 1970-01-01, and a time is minutes after local midnight.
 
@@ -75,28 +100,46 @@ The period runs from the first date of any town to the last of any. "Missing day
 0. Check the period and the count of towns too, since a file that's cut short may lose every town's
 last days, or whole towns, and those aren't counted as missing.
 
+With `--limits`, compliance.csv shows that each limit was kept. It gives how many approved times the
+row covers, how many of those changed, and their largest shift each way. A time counts in every row
+that covers it, and a missing day counts nowhere.
+
+    time,earlier,later,town,from,to,covered,changed,most_earlier,most_later
+    maghrib,0,0,*,2027-02-08,2027-03-09,15322,0,0,0
+
+The summary then has one more line, after "Times changed", in which each covered time counts once:
+
+    Limited times changed: 0 of 15322
+
 ## How it chooses
 References are real towns' tables, picked by a local search for a small dataset: at most 12, or
 `--max-references N`. For each town and kind of time, it then fits the fewest ranges and exceptions,
-and among those fits, the one that moves the fewest minutes.
+and among those fits, the one that moves the fewest minutes. Both steps take the limits into
+account, and a range may run across a limit's edge.
 
 A computed year for 514 towns (12.7 MB of CSV) takes about 2 seconds on four cores. Its dataset is
 0.4 MB if each time may move two minutes one way, and 3.5 MB if none may move. Every pair of towns
 is compared, so 3,000 towns take about 30 seconds and 650 MB of memory.
 
+With a minute's tolerance that year takes 0.50 MB, or 0.59 MB with the three Ramadan rows above. A
+few limits for each town add little time, but 3,000 rows that each cover every town take 15 seconds.
+
 ## What's proved and what's tested
 The proofs are about any `build` that succeeds. They go from the text of the files that it reads to
-the text of the files that it writes, and of the last three lines that it prints.
+the text of the files that it writes, and of the lines that it prints after "Times changed".
 
 Proved of what it reads:
 - Every file that's named is read. Each row goes to its own town and date, with each time under its
   own column's name, and the tables hold nothing else.
 - Each tolerance goes to its own kind of time and its own direction. A kind that isn't listed may
   not move, and without `--tolerances`, none may.
+- Each row of limits becomes one limit, in order, with its own kind, minutes, town and dates. Each
+  covers an approved day.
 
 Proved of the dataset, by the three steps of the lookup above:
 - Every approved time is shown, on its own date, and no further earlier or later than its tolerance
   allows. So a time with zero tolerance is shown exactly.
+- No time is shown further earlier or later than any limit that covers it allows.
 - No two of a day's times swap, and no two different ones become the same minute.
 - A town shows nothing on a day that its own table lacks.
 - Every exception is the approved time.
@@ -113,6 +156,10 @@ Proved of the account:
   That each exception has a true reason to give is checked on every run.
 - towns.csv has a row for each town, with its own reference, its largest shifts, and its counts of
   missing days, ranges, exceptions and changes.
+- compliance.csv has a row for each limit, in order, which repeats it and gives the true number of
+  times that it covers, the number of those that changed, and their largest shifts. That taking the
+  quotes off each `*` changes no cell is checked on every run.
+- With limits, "Limited times changed" counts each covered time once, and each of those that changed.
 - The summary ends with the tables' first and last date, the number of days in that period that each
   town's table lacks, added up, and the number of towns that lack any.
 
@@ -131,10 +178,12 @@ Only tested:
   changes.csv, and `days` in towns.csv.
 - That the fit is the smallest, that the grouping is good, that an exception is only made where the
   offset misses, and that a reference town's own times don't change.
-- That the folder gets all four files or none, and replaces nothing, through kills, power cuts and a
+- That the grouping and the fit use all the room that the limits leave, that the limits' order makes
+  no difference, and that there's no "Limited times changed" without them.
+- That the folder gets all its files or none, and replaces nothing, through kills, power cuts and a
   second run.
 - All of `expand`. It checks the layout and each day's order as it runs, since the file may have
   been edited, but it doesn't know the approved times or the tolerances.
 
 test/whole_country.py also checks all 1.5 million times of the year above, and every row of their
-account, with a reader of its own.
+account, with a reader of its own. It then checks each time and compliance.csv under 1,545 limits.
