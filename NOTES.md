@@ -18,6 +18,7 @@ None.
    symbols, invisible characters or case.
 10. compliance.csv and the summary's "Limited times changed" are true of my limits, my tables and
     the dataset that was written.
+11. With `--follow`, I'm shown the two times exactly as far apart as they were approved.
 
 ## Other rules that a user would notice
 The owner has decided these:
@@ -25,8 +26,11 @@ The owner has decided these:
   and the app can't tell a plausible wrong time, such as an offset edited by hand, from a right one.
 - Order is strict: two different times of a day never become the same minute. Two that are already
   the same minute may stay so, or move apart, but never swap.
-- Only the order of a day's times is kept, and not the gaps between them. To keep at least the gap
-  from imsak to subuh, let imsak move only earlier and subuh only later.
+- Only the order of a day's times is kept, and not the gaps between them, apart from the one that
+  `--follow` names. Its second kind gets the fewest ranges and exceptions that it can, and then the
+  fewest minutes. Its first then takes the fewest ranges and exceptions that it needs to follow.
+- In `--follow`, a kind that the tables don't have is refused with exit code 1. Anything but two
+  different names is a wrong option, with exit code 2.
 - A reference is always a real town's approved table, and never an invented one such as an average.
 - `--out` has the limits that README.md gives, and a space outside a cell's quotes is refused.
 - Missing days are allowed, and `build` still exits with 0. Its summary always ends with the period,
@@ -51,19 +55,26 @@ These were decided here, since SPEC.md is a short brief:
 - Input is UTF-8, and may be separated by commas, semicolons, tabs or bars, as its header shows.
   Spaces around a cell, and rows of empty cells, are ignored, in a file of limits too.
 - A row is one line. A cell with a line break in it is refused, even in quotes.
-- An option that's given twice is refused. So there is one file of tolerances, one of limits, and
-  one `--town`.
+- An option that's given twice is refused. So there is one file of tolerances, one of limits, one
+  `--follow` and one `--town`.
 - A tolerance for a time that the tables don't have is refused, since it may be a misspelling.
 - Where two neighboring times could meet, they share the minutes between them, so each may move less
   than its tolerance allows. They share by what each may move on that day in that town, so a limit
-  on one can leave the other more of its own tolerance.
+  on one can leave the other more of its own tolerance, and so can `--follow`. The two times that it
+  names can't meet, so they don't share the minutes between them.
+- `--follow` loosens nothing (rule 1). The pair moves only as far as both times may, so if one may
+  move only earlier and the other only later, neither moves. That isn't refused.
+- A follower's exception is the approved time too (rule 7). So on a day when the pair moves, the
+  follower gets there by an offset, even if that takes a range of one day.
+- References are chosen with `--follow` in view, so it can change how other times are shown too.
+- Spaces around a name in `--follow` are ignored. A kind with a comma in its name can't be given.
 - In a limit, `*` always means every kind, even if the tables have a column named `*`.
 - compliance.csv gives a limit's minutes as plain numbers, so `01` is repeated as `1`.
 - A town has one reference for all its days and times. A reference town's own times never change.
 - On a day that its reference lacks, all of a town's times are exceptions.
 - In exceptions.csv, "3 min too late" is counted from the approved time, and not from the edge of
-  the tolerance. It may be within the tolerance, where a limit covers the time or its neighbor is
-  close.
+  the tolerance. It may be within the tolerance, where a limit covers the time, its neighbor is
+  close or `--follow` names it.
 - Output is sorted by town (by bytes) and then by date, whatever the order of the input.
 - `missing_days` counts within the period from the first date of any town to the last of any. So
   days that every town lacks at either end, and a town with no rows at all, aren't counted.
