@@ -39,7 +39,7 @@ fn flatten(table: Timetable, daily: DailyTolerances) -> Flat {
   for day, times in table.days {
     tolerances = daily[day]
     for kind, approved in times {
-      allowed = window(times, tolerances, kind)
+      allowed = window(times, tolerances, none, kind)
       cells.push(Cell {
         approved: i16(approved),
         earliest: i16(allowed.earliest),

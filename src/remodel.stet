@@ -76,7 +76,7 @@ fn targets(
 
   table.days.filter_map((day, times) => {
     base = (try reference.days.get(day))[kind]
-    allowed = window(times, daily[day], kind)
+    allowed = window(times, daily[day], none, kind)
     Target {
       day,
       low: allowed.earliest - base,
@@ -106,7 +106,7 @@ fn with_exceptions(
   var exceptions = Map<Day, Minute>()
   for day, times in table.days {
     proposed = offset_time(reference, offsets, day, kind)
-    is_allowed = proposed is some(minute) and window(times, daily[day], kind).has(minute)
+    is_allowed = proposed is some(minute) and window(times, daily[day], none, kind).has(minute)
     if not is_allowed { exceptions[day] = times[kind] }
   }
 
@@ -125,6 +125,6 @@ spec fn stays_in_windows(
       and daily.get(day) is some(tolerances)
       and times.size == tolerances.size
       and adjustment.time_on(reference, day, kind) is some(shown)
-      and window(times, tolerances, kind).has(shown)
+      and window(times, tolerances, none, kind).has(shown)
   }
 }

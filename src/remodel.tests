@@ -47,7 +47,7 @@ test "an exception is the approved time, and is only made where the offset misse
 
         by_offset =
           offset_time(remodeled.references[0], adjustment.offsets, day, kind) else continue
-        expect not window(times, daily[day], kind).has(by_offset)
+        expect not window(times, daily[day], none, kind).has(by_offset)
       }
     }
   }

@@ -1,6 +1,7 @@
 // How far each time may move. The publisher's limits and the day's order are both settled here, as
 // one window for each time, so the rest of the program can treat each kind of time by itself.
 import unicode
+import ./follow { Follow, partner_of }
 import ./sheet { Cells, Row, cells_of, key_of, rows_in }
 import ./timetable { Minute, Times, last_minute }
 
@@ -16,47 +17,80 @@ pub spec fn is_within(tolerance: Tolerance, approved: Int, published: Int) -> Bo
   approved - tolerance.earlier <= published <= approved + tolerance.later
 }
 
-pub fn window(times: Times, tolerances: [Tolerance], kind: Size) -> Window {
+// A follower and its leader get the same room each way, which is as much as both of them have.
+pub fn window(times: Times, tolerances: [Tolerance], follow: Follow?, kind: Size) -> Window {
   require kind < times.size and tolerances.size == times.size
   claim result.has(times[kind])
   claim is_within(tolerances[kind], times[kind], result.earliest)
   claim is_within(tolerances[kind], times[kind], result.latest)
 
-  approved = times[kind]
+  var room = room_for(times, tolerances, follow, kind)
+  if partner_of(follow, kind) is some(partner) {
+    room = tighter(room, room_for(times, tolerances, follow, partner))
+  }
+
+  Window { earliest: times[kind] - room.earlier, latest: times[kind] + room.later }
+}
+
+// Returns how far a time may move before it gets too near to a neighbor or leaves its date.
+fn room_for(times: Times, tolerances: [Tolerance], follow: Follow?, kind: Size) -> Tolerance {
   earlier = if kind == 0 {
-    min(tolerances[kind].earlier, approved)
+    min(tolerances[kind].earlier, times[kind])
   } else {
-    share_gap(times, tolerances, kind - 1).for_second
+    share_gap(times, tolerances, follow, kind - 1).for_second
   }
 
   later = if kind == times.size - 1 {
-    min(tolerances[kind].later, last_minute - approved)
+    min(tolerances[kind].later, last_minute - times[kind])
   } else {
-    share_gap(times, tolerances, kind).for_first
+    share_gap(times, tolerances, follow, kind).for_first
   }
 
-  Window { earliest: approved - earlier, latest: approved + later }
+  Tolerance { earlier, later }
 }
 
-// Whatever is chosen from two neighboring windows is in order.
-pub proof fn windows_keep_order(times: Times, tolerances: [Tolerance], kind: Size) {
+// Whatever is chosen from two neighboring windows is in order, unless one time follows the other.
+// Those two stay in order by keeping their gap.
+pub proof fn windows_keep_order(
+  times: Times,
+  tolerances: [Tolerance],
+  follow: Follow?,
+  kind: Size,
+) {
   require kind + 1 < times.size and tolerances.size == times.size
-  claim window(times, tolerances, kind).latest <= window(times, tolerances, kind + 1).earliest
-  claim if times[kind] < times[kind + 1] {
-    window(times, tolerances, kind).latest < window(times, tolerances, kind + 1).earliest
-  }
+  require partner_of(follow, kind) != kind + 1
+
+  spec first = window(times, tolerances, follow, kind)
+  spec second = window(times, tolerances, follow, kind + 1)
+  claim first.latest <= second.earliest
+  claim if times[kind] < times[kind + 1] { first.latest < second.earliest }
 }
 
 // How far two neighboring times may move toward each other.
 data Shares { for_first: Size, for_second: Size }
 
 // Shares out the minutes between a time and the next, less one that keeps them apart. Each may have
-// half, and whatever the other can't use.
-fn share_gap(times: Times, tolerances: [Tolerance], first: Size) -> Shares {
+// half, and whatever the other can't use. Two that move together have no need to share.
+fn share_gap(times: Times, tolerances: [Tolerance], follow: Follow?, first: Size) -> Shares {
+  first_wants = usable(tolerances, follow, first).later
+  second_wants = usable(tolerances, follow, first + 1).earlier
+  if partner_of(follow, first) == first + 1 {
+    return Shares { for_first: first_wants, for_second: second_wants }
+  }
+
   spare = max(times[first + 1] - times[first] - 1, 0)
-  second_wants = tolerances[first + 1].earlier
-  for_first = min(tolerances[first].later, max(spare / 2, spare - second_wants))
+  for_first = min(first_wants, max(spare / 2, spare - second_wants))
   Shares { for_first, for_second: min(second_wants, spare - for_first) }
+}
+
+// One of a pair can use only as much of its tolerance as the other has too.
+fn usable(tolerances: [Tolerance], follow: Follow?, kind: Size) -> Tolerance {
+  partner = partner_of(follow, kind) else return tolerances[kind]
+  tighter(tolerances[kind], tolerances[partner])
+}
+
+fn tighter(one: Tolerance, other: Tolerance) -> Tolerance {
+  Tolerance { earlier: min(one.earlier, other.earlier), later: min(one.later, other.later) }
 }
 
 // Returns a tolerance for each kind. A kind that the file leaves out may not move.
