@@ -3,8 +3,10 @@
 import ./dataset { Offset, Shift, are_by_date }
 import ./timetable { Day, last_minute }
 
-// The offsets that suit a day. `exact` is the one that gives the approved time.
-pub data Target { day: Day, low: Shift, exact: Shift, high: Shift } where low <= exact <= high
+// The offsets that suit a day. `exact` is the one that's wanted most. If a day `is_required`, an
+// exception won't do for it.
+pub data Target { day: Day, low: Shift, exact: Shift, high: Shift, is_required: Bool = false }
+  where low <= exact <= high
 
 // The cheapest way through the days so far that ends in a range with this offset. `start` is the
 // position of that range's first target.
@@ -31,10 +33,13 @@ pub fn fit_offsets(targets: [Target]) -> List<Offset> {
     invariant best_routes.size == at and every day, route in best_routes { route.start <= day }
 
     restart_cost = (best_routes.last()?.cost else 0) + entry_cost
+
+    // A day can have a range to itself for two entries, so a miss that costs three is never chosen.
+    miss_cost = if target.is_required { 3 * entry_cost } else { entry_cost }
     for edit route in routes {
       if restart_cost < route.cost { route = Route { ..route, start: at, cost: restart_cost } }
       suits = target.low <= route.offset <= target.high
-      route.cost += if suits { (route.offset - target.exact).abs() } else { entry_cost }
+      route.cost += if suits { (route.offset - target.exact).abs() } else { miss_cost }
     }
 
     best_routes.push(routes.min_by(route => route.cost) else panic("lowest has a route"))

@@ -19,13 +19,22 @@ test "a tolerance isn't used where it saves nothing" {
   expect fit_offsets(targets_around([3, 3, 3], 5, 5)) == [(0, 3)]
 }
 
-// Returns the entries and the minutes moved if each day uses the offset that's chosen for it.
-fn score(targets: [Target], chosen: [Int]) -> (Int, Int) {
+test "an odd day that's required gets a range to itself" {
+  var targets = targets_around([3, 3, 9, 3, 3, 9, 3, 3], 0, 0)
+  targets[2].is_required = true
+  expect fit_offsets(targets) == [(0, 3), (2, 9), (3, 3)]
+}
+
+// Returns the entries and the minutes moved if each day uses the offset that's chosen for it, or
+// none if that misses a required day.
+fn score(targets: [Target], chosen: [Int]) -> (Int, Int)? {
   var entries = 0, moved = 0
   for at, target in targets {
     if at == 0 or chosen[at] != chosen[at - 1] { entries += 1 }
     if target.low <= chosen[at] <= target.high {
       moved += (chosen[at] - target.exact).abs()
+    } else if target.is_required {
+      return none
     } else {
       entries += 1
     }
@@ -37,10 +46,14 @@ fn score(targets: [Target], chosen: [Int]) -> (Int, Int) {
 type Small = Int where 0 <= it <= 2
 type Slack = Int where 0 <= it <= 1
 
-test "no other choice of offsets is better" (days: [(Small, Slack, Slack); 6]) {
+test "no other choice of offsets is better" (
+  days: [(Small, Slack, Slack); 6],
+  required: [Bool; 6]?,
+) {
   targets = List.filled_by(days.size, day => {
     (exact, below, above) = days[day]
-    Target { day, low: exact - below, exact, high: exact + above }
+    is_required = required is some(flags) and flags[day]
+    Target { day, low: exact - below, exact, high: exact + above, is_required }
   })
 
   offsets = fit_offsets(targets)
@@ -55,6 +68,7 @@ test "no other choice of offsets is better" (days: [(Small, Slack, Slack); 6]) {
     .filled_by(5.pow(6), number => {
       score(targets, List.filled_by(6, day => number / 5.pow(day) % 5 - 1))
     })
+    .filter_map(scored => scored)
     .min()
   expect score(targets, fitted) == best
 }
