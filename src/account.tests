@@ -8,7 +8,7 @@ fn rows_below_header(text: Str) -> List<List<Text>> { copy csv.rows(text, ',')[1
 
 test "the account lists each changed time once, and nothing else" (world: World) {
   approved = world.approved()
-  remodeled = remodel(approved, world.tolerances(), world.limits(), 1)
+  remodeled = remodel(approved, world.tolerances(), world.limits(), world.follow(), 1)
 
   var expected = List<List<Text>>()
   for at, table in approved.tables {
@@ -37,7 +37,8 @@ fn with_two_references(world: World) -> Dataset {
   Approved { kinds, tables } = world.approved()
   var joined = Dataset { kinds, references: [], towns: [] }
   for half in tables.chunks(2) {
-    part = remodel(Approved { kinds, tables: half }, world.tolerances(), world.limits(), 1)
+    approved = Approved { kinds, tables: half }
+    part = remodel(approved, world.tolerances(), world.limits(), world.follow(), 1)
     joined.towns.append(part.towns.map(town => Town { ..town, reference: joined.references.size }))
     joined.references.extend(part.references)
   }
@@ -143,7 +144,7 @@ test "each limit's counts are true of the dataset, even one that ignored the lim
   remodeled = if each(true, false) {
     with_two_references(world)
   } else {
-    remodel(approved, world.tolerances(), [], 1)
+    remodel(approved, world.tolerances(), [], none, 1)
   }
 
   expected = world.limits().map(limit => {

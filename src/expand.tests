@@ -19,7 +19,7 @@ test "a town's own days are expanded, and no others" {
 test "with zero tolerance, the tables come back exactly" (world: World) {
   approved = world.approved()
   if approved.tables.is_empty() { return }
-  remodeled = remodel(approved, approved.kinds.map(_ => Tolerance {}), [], 2)
+  remodeled = remodel(approved, approved.kinds.map(_ => Tolerance {}), [], none, 2)
 
   var collector = tables.Collector.new()
   collector.add_file(tables_csv(remodeled.to_json(), none))

@@ -189,7 +189,7 @@ fn build(files: [cli.File], options: Build) {
   approved = read_tables(files)
   tolerances = read_tolerances(options.tolerances, approved.kinds)
   limits = read_limits(options.limits, approved)
-  remodeled = remodel(approved, tolerances, limits, options.max_references)
+  remodeled = remodel(approved, tolerances, limits, none, options.max_references)
   account = Account.new(approved, limits, remodeled)
   save(options.out.path(), remodeled, account) catch e {
     fail Failure.file_trouble("can't create {options.out}: {e}")

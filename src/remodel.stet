@@ -1,21 +1,24 @@
 // Turns the approved tables into the dataset. The grouping and the fit only propose references and
 // offsets. Whatever they propose, a time that would fall outside its window becomes an exception.
+// So does one that would move without the other of its pair.
 import parallel
 import ./dataset { Adjustment, Dataset, Offset, Town, offset_time, spans_of }
 import ./distance
 import ./fit { Target, fit_offsets }
+import ./follow { Follow, partner_of }
 import ./grouping { ReferenceLimit }
 import ./limits { DailyTolerances, Limit, tighten }
 import ./rules {
   fills_no_day, has_exact_exceptions, keeps_every_rule, keeps_limits, keeps_order, keeps_tolerances,
 }
-import ./timetable { Approved, Day, Minute, Timetable }
+import ./timetable { Approved, Day, Minute, Times, Timetable }
 import ./tolerance { Tolerance, window }
 
 pub fn remodel(
   approved: Approved,
   tolerances: [Tolerance],
   limits: [Limit],
+  follow: Follow?,
   max_references: ReferenceLimit,
 ) -> Dataset {
   require approved.tables.all(table => table.has_kinds(tolerances.size))
@@ -28,7 +31,7 @@ pub fn remodel(
   chosen = grouping.group(distance.measure(approved.tables, tolerances, limits), max_references)
   references = chosen.references.map(town => approved.tables[town])
   towns = parallel.filled_by(approved.tables.size, town => {
-    remodel_town(approved.tables[town], tolerances, limits, references, chosen.groups[town])
+    remodel_town(approved.tables[town], tolerances, limits, follow, references, chosen.groups[town])
   })
 
   Dataset { kinds: approved.kinds, references, towns }
@@ -38,6 +41,7 @@ fn remodel_town(
   table: Timetable,
   tolerances: [Tolerance],
   limits: [Limit],
+  follow: Follow?,
   references: [Timetable],
   reference: Size,
 ) -> Town {
@@ -51,24 +55,49 @@ fn remodel_town(
   claim if table.days.keys().is_sorted() { result.has_offsets_by_date() }
 
   daily = tighten(table, tolerances, limits)
+  offsets = propose_offsets(table, daily, follow, references[reference], tolerances.size)
   var adjustments = List<Adjustment>()
   for kind in 0..tolerances.size {
     invariant adjustments.size == kind
     invariant every done in 0..kind {
-      stays_in_windows(table, daily, references[reference], done, adjustments[done])
+      stays_in_windows(table, daily, follow, references[reference], done, adjustments[done])
     }
 
-    offsets = fit_offsets(targets(table, daily, references[reference], kind))
-    adjustments.push(with_exceptions(table, daily, references[reference], kind, offsets))
+    adjustments.push(with_exceptions(table, daily, follow, references[reference], kind, offsets))
   }
 
   Town { name: table.town, reference, spans: spans_of(table.days.keys()), adjustments }
+}
+
+// Returns each kind's offsets. A follower's are fitted last, to the times that its leader's give.
+fn propose_offsets(
+  table: Timetable,
+  daily: DailyTolerances,
+  follow: Follow?,
+  reference: Timetable,
+  kind_count: Size,
+) -> List<List<Offset>> {
+  claim result.size == kind_count
+  claim if table.days.keys().is_sorted() { result.all(offsets => dataset.are_by_date(offsets)) }
+
+  var offsets = List.filled_by(kind_count, kind => {
+    if kind == follow?.follower { return List<Offset>() }
+    fit_offsets(targets(table, daily, follow, reference, kind))
+  })
+
+  if follow is some(pair) {
+    wanted = follower_targets(table, daily, pair, reference, offsets[pair.leader])
+    offsets[pair.follower] = fit_offsets(wanted)
+  }
+
+  offsets
 }
 
 // Returns a target for each day that both tables have.
 fn targets(
   table: Timetable,
   daily: DailyTolerances,
+  follow: Follow?,
   reference: Timetable,
   kind: Size,
 ) -> List<Target> {
@@ -76,7 +105,7 @@ fn targets(
 
   table.days.filter_map((day, times) => {
     base = (try reference.days.get(day))[kind]
-    allowed = window(times, daily[day], none, kind)
+    allowed = window(times, daily[day], follow, kind)
     Target {
       day,
       low: allowed.earliest - base,
@@ -86,36 +115,75 @@ fn targets(
   })
 }
 
+// Just one offset suits each day. An exception is the approved time, so it will do only on a day
+// when the leader doesn't move.
+fn follower_targets(
+  table: Timetable,
+  daily: DailyTolerances,
+  follow: Follow,
+  reference: Timetable,
+  leader_offsets: [Offset],
+) -> List<Target> {
+  claim if table.days.keys().is_sorted() { fit.are_in_order(result) }
+
+  Follow { follower, leader } = follow
+  table.days.filter_map((day, times) => {
+    base = (try reference.days.get(day))[follower]
+    shift = allowed_shift(times, daily[day], follow, reference, leader_offsets, day, leader) else 0
+    exact = times[follower] + shift - base
+    Target { day, low: exact, exact, high: exact, is_required: shift != 0 }
+  })
+}
+
+// Returns the minutes by which the offsets move a time, or none if they miss its window.
+fn allowed_shift(
+  times: Times,
+  tolerances: [Tolerance],
+  follow: Follow?,
+  reference: Timetable,
+  offsets: [Offset],
+  day: Day,
+  kind: Size,
+) -> Int? {
+  proposed = try offset_time(reference, offsets, day, kind)
+  if window(times, tolerances, follow, kind).has(proposed) { proposed - times[kind] } else { none }
+}
+
+// Takes the offsets of every kind.
 fn with_exceptions(
   table: Timetable,
   daily: DailyTolerances,
+  follow: Follow?,
   reference: Timetable,
   kind: Size,
-  take offsets: List<Offset>,
+  offsets: [List<Offset>],
 ) -> Adjustment {
   proved require every day, times in table.days {
     daily.get(day) is some(tolerances) and kind < tolerances.size and times.size == tolerances.size
   }
 
-  claim result.offsets == old offsets
-  claim stays_in_windows(table, daily, reference, kind, result)
+  claim result.offsets == offsets[kind]
+  claim stays_in_windows(table, daily, follow, reference, kind, result)
   claim every day, minute in result.exceptions {
     table.days.get(day) is some(times) and times.get(kind) == minute
   }
 
   var exceptions = Map<Day, Minute>()
   for day, times in table.days {
-    proposed = offset_time(reference, offsets, day, kind)
-    is_allowed = proposed is some(minute) and window(times, daily[day], none, kind).has(minute)
-    if not is_allowed { exceptions[day] = times[kind] }
+    shift = allowed_shift(times, daily[day], follow, reference, offsets[kind], day, kind)
+    moves_alone = shift != 0
+      and partner_of(follow, kind) is some(other)
+      and shift != allowed_shift(times, daily[day], follow, reference, offsets[other], day, other)
+    if shift is none or moves_alone { exceptions[day] = times[kind] }
   }
 
-  Adjustment { offsets, exceptions }
+  Adjustment { offsets: offsets[kind], exceptions }
 }
 
 spec fn stays_in_windows(
   table: Timetable,
   daily: DailyTolerances,
+  follow: Follow?,
   reference: Timetable,
   kind: Size,
   adjustment: Adjustment,
@@ -125,6 +193,6 @@ spec fn stays_in_windows(
       and daily.get(day) is some(tolerances)
       and times.size == tolerances.size
       and adjustment.time_on(reference, day, kind) is some(shown)
-      and window(times, tolerances, none, kind).has(shown)
+      and window(times, tolerances, follow, kind).has(shown)
   }
 }

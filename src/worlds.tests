@@ -1,5 +1,6 @@
 // Generated tables for tests. They're small and crowded, so that towns share days, windows collide,
 // times tie and midnight is near.
+import ./follow { Follow }
 import ./limits { Limit }
 import ./timetable { Approved, Day, Minute, Times, Timetable, last_minute }
 import ./tolerance { Tolerance }
@@ -12,7 +13,10 @@ pub data World {
   minutes: [(Few, Few); 3],
   is_near_midnight: Bool,
   limit_rows: [SampleLimit?; 4],
+  pair: (Kind, Kind)?,
 }
+
+pub type Kind = Int where 0 <= it <= 2
 
 // A day is missing if `presence` is 4. Each gap is the minutes since the time before.
 pub data SampleDay { presence: Few, gaps: [Few; 3] }
@@ -32,6 +36,12 @@ pub fn World.limits(self) -> List<Limit> {
       last: more_days.map(days => Day((first else 0) + days)),
     }
   })
+}
+
+// The pair's first kind follows its second, if they're different.
+pub fn World.follow(self) -> Follow? {
+  (follower, leader) = try @pair
+  if follower == leader { none } else { Follow { follower, leader } }
 }
 
 // Says what a limit covers in a world, with none of the program's code.
