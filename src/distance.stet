@@ -2,6 +2,7 @@
 // from the other. Sizes are counted in stored numbers. Every pair of towns is measured, so this is
 // a quick estimate of what the fit will need, and is never below it.
 import parallel
+import ./follow { Follow }
 import ./limits { DailyTolerances, Limit, tighten }
 import ./timetable { Day, Timetable }
 import ./tolerance { Tolerance, window }
@@ -14,7 +15,11 @@ pub data Sizes { tables: List<Int>, towns: List<List<Int>> }
 const entry_size = 2
 
 // A town's table, with the days' times end to end.
-data Flat { days: List<Day>, cells: List<Cell> }
+//
+// A follower needs at most the entries that its leader does, and a new range whenever the gap
+// between them changes by more or less than the reference's. So its cell repeats the leader's, and
+// `gaps` has each day's gap. It's empty if no time follows another.
+data Flat { days: List<Day>, cells: List<Cell>, gaps: List<i16> }
 data Cell { approved: i16, earliest: i16, latest: i16 }
 
 // The offsets that could be in force, with no more entries than have been counted so far.
@@ -24,8 +29,13 @@ data Choices { low: Int, high: Int }
 const no_choices = Choices { low: Int.min_value(), high: Int.min_value() }
 
 // Each table's days are in order.
-pub fn measure(tables: [Timetable], tolerances: [Tolerance], limits: [Limit]) -> Sizes {
-  flats = parallel.map(tables, table => flatten(table, tighten(table, tolerances, limits)))
+pub fn measure(
+  tables: [Timetable],
+  tolerances: [Tolerance],
+  limits: [Limit],
+  follow: Follow?,
+) -> Sizes {
+  flats = parallel.map(tables, table => flatten(table, tighten(table, tolerances, limits), follow))
   Sizes {
     tables: tables.map(table => table.days.size * (1 + tolerances.size)),
     towns: parallel.map(flats, reference => {
@@ -34,25 +44,28 @@ pub fn measure(tables: [Timetable], tolerances: [Tolerance], limits: [Limit]) ->
   }
 }
 
-fn flatten(table: Timetable, daily: DailyTolerances) -> Flat {
-  var cells = List<Cell>()
+fn flatten(table: Timetable, daily: DailyTolerances, follow: Follow?) -> Flat {
+  var cells = List<Cell>(), gaps = List<i16>()
   for day, times in table.days {
     tolerances = daily[day]
-    for kind, approved in times {
-      allowed = window(times, tolerances, none, kind)
+    if follow is some(pair) { gaps.push(i16(times[pair.leader] - times[pair.follower])) }
+    for column in 0..times.size {
+      kind = if follow is some(pair) and column == pair.follower { pair.leader } else { column }
+      allowed = window(times, tolerances, follow, kind)
       cells.push(Cell {
-        approved: i16(approved),
+        approved: i16(times[kind]),
         earliest: i16(allowed.earliest),
         latest: i16(allowed.latest),
       })
     }
   }
 
-  Flat { days: table.days.keys(), cells }
+  Flat { days: table.days.keys(), cells, gaps }
 }
 
 fn count_entries(town: Flat, reference: Flat, kind_count: Size) -> Int {
   var entries = 0, reference_at = 0, choices = List.filled(kind_count, no_choices)
+  var last_difference: Int? = none
   for at, day in town.days {
     while reference_at < reference.days.size and reference.days[reference_at] < day {
       reference_at += 1
@@ -69,6 +82,12 @@ fn count_entries(town: Flat, reference: Flat, kind_count: Size) -> Int {
       base = Int(bases[kind].approved)
       needs_entry = choices[kind].narrow(Int(cell.earliest) - base, Int(cell.latest) - base)
       entries += Int(needs_entry)
+    }
+
+    if town.gaps.get(at) is some(gap) {
+      difference = Int(gap) - reference.gaps[reference_at]
+      entries += Int(last_difference is some(last) and last != difference)
+      last_difference = difference
     }
   }
 

@@ -12,7 +12,7 @@ fn table_of(minutes: [Minute?]) -> Timetable {
 
 fn entries(town: [Minute?], tolerance: Tolerance) -> Int {
   reference = table_of([300, 301, 303, none, 306, 307])
-  measure([reference, table_of(town)], [tolerance], []).towns[0][1] / entry_size
+  measure([reference, table_of(town)], [tolerance], [], none).towns[0][1] / entry_size
 }
 
 test "a town that moves with its reference needs one entry, however far away it is" {
@@ -31,5 +31,15 @@ test "each day that the reference lacks needs an entry" {
 }
 
 test "a table's size is its days and its times" {
-  expect measure([table_of([300, none, 303])], [Tolerance {}], []).tables == [4]
+  expect measure([table_of([300, none, 303])], [Tolerance {}], [], none).tables == [4]
+}
+
+test "a follower counts as its leader does, and once more for each change of their gap" {
+  steady = Timetable { town: "Bogor", days: Map.of([0, 1, 2, 3], day => (Day(day), [300, 310])) }
+  var odd = steady
+  odd.days[1] = [299, 310]
+  tolerances = [Tolerance { earlier: 1, later: 1 }; 2]
+  expect measure([steady, odd], tolerances, [], none).towns[0] == [4, 4]
+  expect measure([steady, odd], tolerances, [], Follow { follower: 0, leader: 1 }).towns[0]
+    == [4, 8]
 }

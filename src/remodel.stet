@@ -28,7 +28,8 @@ pub fn remodel(
     if approved.tables[at].days.keys().is_sorted() { town.has_offsets_by_date() }
   }
 
-  chosen = grouping.group(distance.measure(approved.tables, tolerances, limits), max_references)
+  sizes = distance.measure(approved.tables, tolerances, limits, follow)
+  chosen = grouping.group(sizes, max_references)
   references = chosen.references.map(town => approved.tables[town])
   towns = parallel.filled_by(approved.tables.size, town => {
     remodel_town(approved.tables[town], tolerances, limits, follow, references, chosen.groups[town])

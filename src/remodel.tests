@@ -63,10 +63,11 @@ test "an exception is the approved time, and is only made where the offset misse
 
 test "the grouping's estimate is never below what the fit needs" (world: World) {
   tables = world.approved().tables
-  sizes = distance.measure(tables, world.tolerances(), world.limits())
+  sizes = distance.measure(tables, world.tolerances(), world.limits(), world.follow())
   for reference in 0..tables.size {
     for at, table in tables {
-      town = remodel_town(table, world.tolerances(), world.limits(), none, tables, reference)
+      town =
+        remodel_town(table, world.tolerances(), world.limits(), world.follow(), tables, reference)
       entries = town.adjustments.sum(each => each.offsets.size + each.exceptions.size)
       expect 2 * entries <= sizes.towns[reference][at]
     }
@@ -232,4 +233,18 @@ test "a leader takes the fewest entries and minutes, and its follower then the f
   entries = town.adjustments.map(each => each.offsets.size + each.exceptions.size - lacking)
   expect (entries[leader], minutes) == plain_cost(leads)
   expect entries[follower] == plain_cost(follows).0
+}
+
+test "the references are chosen with the pair in view" {
+  // By itself, the wobble is within the tolerance. But Solo's and Tegal's gaps change together.
+  steady = table_of("Bogor", List.filled_by(30, _ => [300, 310]))
+  wobbly = table_of("Solo", List.filled_by(30, day => [280 + day % 2, 290]))
+  approved = Approved {
+    kinds: ["imsak", "subuh"],
+    tables: [steady, wobbly, Timetable { ..wobbly, town: "Tegal" }],
+  }
+
+  tolerances = [Tolerance { later: 1 }; 2]
+  expect remodel(approved, tolerances, [], none, 1).references == [steady]
+  expect remodel(approved, tolerances, [], first_follows, 1).references == [wobbly]
 }
