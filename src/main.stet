@@ -7,10 +7,11 @@ import system
 import ./account { Account }
 import ./dataset { Dataset }
 import ./expand
+import ./follow { Follow, FollowNames }
 import ./grouping { ReferenceLimit }
 import ./limits { Limit }
 import ./limits_file
-import ./names { town_key }
+import ./names { quoted, town_key }
 import ./remodel { remodel }
 import ./rules { keeps_every_rule }
 import ./sheet
@@ -29,6 +30,7 @@ data Build {
   out: cli.File,                        // the folder to create
   tolerances: cli.File?,                // how far each time may move; without this, none may
   limits: cli.File?,                    // tighter limits for some times, towns and dates
+  follow: FollowNames?,                 // shift the first time by the same minutes as the second
   max_references: ReferenceLimit = 12,  // use at most N reference tables
 }
 
@@ -43,6 +45,7 @@ Build is cli.Cli {
   out as "-o --out FOLDER"
   tolerances as "-t --tolerances FILE"
   limits as "--limits FILE"
+  follow as "--follow TIME,TIME"
   max_references as "--max-references N"
 }
 
@@ -117,6 +120,15 @@ fn read_limits(given: cli.File?, approved: Approved) -> List<Limit> {
   limits_file.read(text, approved) catch e { fail bad_file(file, e) }
 }
 
+fn read_follow(given: FollowNames?, kinds: [Text]) -> Follow? {
+  names = try given
+  follow.read(names, kinds) catch e {
+    fail Failure.bad_input(
+      "--follow: {quoted(e.name)} isn't one of the tables' times: {kinds.join(", ")}"
+    )
+  }
+}
+
 // The folder appears whole or not at all, and never replaces one that has anything in it.
 fn save(out: Path, remodeled: Dataset, account: Account) {
   claim never uses files except [file_trees.save_tree_with, add_file]
@@ -189,7 +201,8 @@ fn build(files: [cli.File], options: Build) {
   approved = read_tables(files)
   tolerances = read_tolerances(options.tolerances, approved.kinds)
   limits = read_limits(options.limits, approved)
-  remodeled = remodel(approved, tolerances, limits, none, options.max_references)
+  pair = read_follow(options.follow, approved.kinds)
+  remodeled = remodel(approved, tolerances, limits, pair, options.max_references)
   account = Account.new(approved, limits, remodeled)
   save(options.out.path(), remodeled, account) catch e {
     fail Failure.file_trouble("can't create {options.out}: {e}")

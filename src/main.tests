@@ -191,7 +191,14 @@ test "from any files, what's shown keeps the rules, and each change is listed" (
 
   with_tool(() => {
     write_world(world, seed)
-    expect run_command("build first.csv second.csv -t tolerances.csv -o out").exit_code == 0
+    option = if world.follow() is some(pair) {
+      "--follow {approved.kinds[pair.follower]},{approved.kinds[pair.leader]}"
+    } else {
+      ""
+    }
+
+    expect run_command("build first.csv second.csv -t tolerances.csv -o out {option}").exit_code
+      == 0
     shown = csv.rows(run_command("expand out/dataset.json").stdout, ',')
 
     var line = 1, changes = List<Text>()
@@ -199,16 +206,19 @@ test "from any files, what's shown keeps the rules, and each change is listed" (
       for day, times in table.days {
         expect shown[line][0] == table.town and shown[line][1] == date_text(day)
         expect shown[line][2..].is_sorted()
+        var shifts = List<Int>()
         for kind, was in times {
           cell = shown[line][2 + kind]
           shift = (timetable.parse_minute(cell) else panic("not a time")) - was
           expect -world.minutes[kind].0 <= shift <= world.minutes[kind].1
+          shifts.push(shift)
           if shift == 0 { continue }
           place = "{table.town},{date_text(day)},{approved.kinds[kind]}"
           direction = if shift < 0 { "earlier" } else { "later" }
           changes.push("{place},{clock_text(was)},{cell},{shift.abs()},{direction}")
         }
 
+        if world.follow() is some(pair) { expect shifts[pair.follower] == shifts[pair.leader] }
         line += 1
       }
     }
@@ -323,6 +333,7 @@ test "an option that's given twice is refused, and not ignored" with scenarios {
   (command, option) = each(
     ("build tables.csv -t strict.csv -t tolerances.csv -o out", "--tolerances"),
     ("build tables.csv --limits first.csv --limits second.csv -o out", "--limits"),
+    ("build tables.csv --follow subuh,maghrib --follow subuh,maghrib -o out", "--follow"),
     ("build tables.csv -o first -o out", "--out"),
     ("build tables.csv -o out --max-references 1 --max-references 2", "--max-references"),
     ("expand built/dataset.json --town Bogor --town Solo", "--town"),
@@ -523,5 +534,152 @@ test "whatever fails, compliance.csv is written with the other files or not at a
   with_tool(() => {
     write_file("limits.csv", limits_header + "subuh,0,0,Solo,*,*\n")
     check_all_or_nothing("build tables.csv -t tolerances.csv --limits limits.csv -o out")
+  })
+}
+
+// Imsak is always ten minutes before subuh.
+const imsak_csv = """
+  town,date,imsak,subuh,maghrib
+  Bogor,2027-02-04,04:26,04:36,18:21
+  Bogor,2027-02-05,04:26,04:36,18:21
+  Bogor,2027-02-06,04:27,04:37,18:21
+  Bogor,2027-02-07,04:27,04:37,18:20
+  Bogor,2027-02-08,04:27,04:37,18:20
+  Bogor,2027-02-09,04:28,04:38,18:20
+  Bogor,2027-02-10,04:28,04:38,18:20
+  Bogor,2027-02-11,04:28,04:38,18:19
+  Bogor,2027-02-12,04:29,04:39,18:19
+  Depok,2027-02-04,04:27,04:37,18:20
+  Depok,2027-02-05,04:27,04:37,18:20
+  Depok,2027-02-06,04:28,04:38,18:20
+  Depok,2027-02-07,04:28,04:38,18:19
+  Depok,2027-02-08,04:28,04:38,18:19
+  Depok,2027-02-09,04:29,04:39,18:19
+  Depok,2027-02-10,04:29,04:39,18:19
+  Depok,2027-02-11,04:29,04:39,18:18
+  Depok,2027-02-12,04:30,04:40,18:18
+  Solo,2027-02-05,04:09,04:19,18:06
+  Solo,2027-02-06,04:09,04:19,18:06
+  Solo,2027-02-07,04:10,04:20,18:05
+  Solo,2027-02-08,04:09,04:19,18:05
+  Solo,2027-02-09,04:10,04:20,18:05
+  Solo,2027-02-10,04:11,04:21,18:05
+  Solo,2027-02-11,04:10,04:20,18:04
+  Solo,2027-02-12,04:11,04:21,18:04
+
+  """
+
+fn build_imsak(options: Str, source: Str = imsak_csv) -> CommandResult {
+  write_file("imsak.csv", source)
+  write_file("tolerances.csv", "time,earlier,later\nimsak,2,2\nsubuh,0,1\n")
+  run_command("build imsak.csv -t tolerances.csv {options} -o out --max-references 1")
+}
+
+fn imsak_summary(counts: Str) -> CommandResult {
+  CommandResult {
+    stdout: "Towns: 3\nReference tables: 1\nOffset ranges: 9\n{counts}\n"
+      + "Period: 2027-02-04 to 2027-02-12\nMissing days: 1\nTowns with missing days: 1\n",
+  }
+}
+
+test "imsak follows subuh, and its changes are counted like any others" with scenarios {
+  with_tool(() => {
+    expect build_imsak("--follow imsak,subuh")
+      == imsak_summary("Exceptions: 0\nTimes changed: 10 of 78")
+    expect run_command("expand out/dataset.json --town Solo").stdout == """
+      town,date,imsak,subuh,maghrib
+      Solo,2027-02-05,04:09,04:19,18:06
+      Solo,2027-02-06,04:10,04:20,18:06
+      Solo,2027-02-07,04:10,04:20,18:05
+      Solo,2027-02-08,04:10,04:20,18:05
+      Solo,2027-02-09,04:11,04:21,18:05
+      Solo,2027-02-10,04:11,04:21,18:05
+      Solo,2027-02-11,04:11,04:21,18:04
+      Solo,2027-02-12,04:12,04:22,18:04
+
+      """
+  })
+}
+
+test "without --follow, imsak and subuh are fitted separately" with scenarios {
+  with_tool(() => {
+    expect build_imsak("") == imsak_summary("Exceptions: 0\nTimes changed: 8 of 78")
+    expect run_command("expand out/dataset.json --town Solo").stdout == """
+      town,date,imsak,subuh,maghrib
+      Solo,2027-02-05,04:08,04:19,18:06
+      Solo,2027-02-06,04:09,04:20,18:06
+      Solo,2027-02-07,04:09,04:20,18:05
+      Solo,2027-02-08,04:09,04:20,18:05
+      Solo,2027-02-09,04:10,04:21,18:05
+      Solo,2027-02-10,04:10,04:21,18:05
+      Solo,2027-02-11,04:10,04:21,18:04
+      Solo,2027-02-12,04:11,04:22,18:04
+
+      """
+  })
+}
+
+test "it's the first time that follows the second" with scenarios {
+  // Solo's subuh saves an entry by moving on the 1st, but its imsak has no reason to move.
+  source = "town,date,imsak,subuh\n"
+    + "Bogor,2027-01-01,04:20,04:30\nBogor,2027-01-02,04:20,04:30\n"
+    + "Solo,2027-01-01,04:00,04:10\nSolo,2027-01-02,04:00,04:11\n"
+  (names, first_day) = each(("imsak,subuh", "04:01,04:11"), ("subuh,imsak", "04:00,04:10"))
+  with_tool(() => {
+    expect build_imsak("--follow {names}", source).exit_code == 0
+    expect run_command("expand out/dataset.json --town Solo").stdout
+      == "town,date,imsak,subuh\nSolo,2027-01-01,{first_day}\nSolo,2027-01-02,04:00,04:11\n"
+  })
+}
+
+test "each day keeps its own gap, within the limits, and names match in any case" with scenarios {
+  source = imsak_csv
+    .replace("Solo,2027-02-07,04:10", "Solo,2027-02-07,04:09")
+    .replace("Solo,2027-02-08,04:09,04:19", "Solo,2027-02-08,04:10,04:20")
+    .replace("Solo,2027-02-12,04:11,04:21", "Solo,2027-02-12,04:12,04:22")
+  with_tool(() => {
+    write_file("limits.csv", limits_header + "*,0,0,Solo,2027-02-11,2027-02-11\n")
+    expect build_imsak("--limits limits.csv --follow Imsak,SUBUH", source)
+      == imsak_summary("Exceptions: 3\nTimes changed: 4 of 78\nLimited times changed: 0 of 3")
+    expect run_command("expand out/dataset.json --town Solo").stdout == """
+      town,date,imsak,subuh,maghrib
+      Solo,2027-02-05,04:09,04:19,18:06
+      Solo,2027-02-06,04:10,04:20,18:06
+      Solo,2027-02-07,04:09,04:20,18:05
+      Solo,2027-02-08,04:10,04:20,18:05
+      Solo,2027-02-09,04:11,04:21,18:05
+      Solo,2027-02-10,04:11,04:21,18:05
+      Solo,2027-02-11,04:10,04:20,18:04
+      Solo,2027-02-12,04:12,04:22,18:04
+
+      """
+  })
+}
+
+test "a time that the tables lack can't follow or lead, and nothing is written" with scenarios {
+  names = each("imsak,shubuh", "shubuh,imsak")
+  with_tool(() => {
+    expect build_imsak("--follow {names}")
+      == refusal(1, `--follow: "shubuh" isn't one of the tables' times: imsak, subuh, maghrib`)
+    expect read_file("out/dataset.json") is none
+  })
+}
+
+test "anything but two different names is a wrong option, and nothing is written" with scenarios {
+  names = each(
+    "",
+    "imsak",
+    "imsak,",
+    ",subuh",
+    "imsak,\u{a0}",
+    "subuh,Subuh",
+    "fajr,fajr",
+    "imsak,subuh,",
+    "imsak,subuh,maghrib",
+  )
+  with_tool(() => {
+    expect build_imsak("--follow={names}")
+      == refusal(2, "--follow: must name two different times, such as imsak,subuh (see --help)")
+    expect read_file("out/dataset.json") is none
   })
 }
