@@ -161,12 +161,37 @@ def check_limits(folder, approved, limits, summary):
     assert summary.splitlines()[5] == f"Limited times changed: {changed} of {len(limited)}"
 
 
+def write_tolerances(name, tolerances):
+    rows = "".join(f"{kind},{a},{b}\n" for kind, (a, b) in tolerances.items())
+    pathlib.Path(name).write_text("time,earlier,later\n" + rows)
+
+
+def check_follow(approved, follower, leader):
+    """The follower may move a minute each way, and the leader two minutes later."""
+    tolerances = {**TOLERANCES, follower: (1, 1)}
+    write_tolerances("pair.csv", tolerances)
+    folder, pair = f"{follower}-follows", f"{follower},{leader}"
+    summary = run("build", "tables.csv", "-t", "pair.csv", "--follow", pair, "-o", folder)
+    print(summary)
+    shown = shown_rows(folder)
+    assert shown.keys() == approved.keys()
+    shifts = set()
+    for place, day in shown.items():
+        assert day == sorted(set(day)), place
+        moves = {kind: now - was for kind, was, now in zip(KINDS, approved[place], day)}
+        assert all(-a <= moves[kind] <= b for kind, (a, b) in tolerances.items()), place
+        assert moves[follower] == moves[leader], place
+        shifts.add(moves[leader])
+
+    assert shifts == {0, 1}
+    check_exceptions(folder, approved)
+    check_towns(folder, approved, shown, summary)
+
+
 approved = approved_rows()
 source = to_csv(approved)
 pathlib.Path("tables.csv").write_text(source)
-pathlib.Path("tolerances.csv").write_text(
-    "time,earlier,later\n" + "".join(f"{kind},{a},{b}\n" for kind, (a, b) in TOLERANCES.items())
-)
+write_tolerances("tolerances.csv", TOLERANCES)
 
 print(run("build", "tables.csv", "-o", "exact"))
 assert shown_rows("exact") == approved
@@ -203,7 +228,13 @@ summary = run("build", "tables.csv", "-t", "tolerances.csv", "--limits", "limits
 print(summary)
 check_limits("limited", approved, limits, summary)
 
+# The first gap is nearly always ten minutes, and the second changes through the year.
+check_follow(approved, "imsak", "subuh")
+check_follow(approved, "isya", "dzuhur")
+
 # Storing every time as an exception would keep all the rules, so the size is checked too.
 assert os.path.getsize("compact/dataset.json") < len(source) / 20
 assert os.path.getsize("limited/dataset.json") < len(source) / 15
+assert os.path.getsize("imsak-follows/dataset.json") < len(source) / 20
+assert os.path.getsize("isya-follows/dataset.json") < len(source) / 10
 assert os.path.getsize("exact/dataset.json") < len(source) / 3
