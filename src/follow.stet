@@ -1,8 +1,13 @@
 // One kind of time may follow another, as imsak does subuh. Both are then shifted by the same
 // minutes, so they're shown as far apart as they were approved.
 import unicode
+import ./sheet { key_of }
 
 pub data Follow { follower: Size, leader: Size } where follower != leader
+
+pub fn is_among(follow: Follow?, kind_count: Size) -> Bool {
+  follow is not some(pair) or (pair.follower < kind_count and pair.leader < kind_count)
+}
 
 // Returns the other kind of the pair, if this kind is one of them.
 pub fn partner_of(follow: Follow?, kind: Size) -> Size? {
@@ -22,10 +27,21 @@ fn has_two_names(text: Str) -> Bool {
 pub data UnknownKind { name: Text }
 
 pub fn read(names: FollowNames, kinds: [Text]) -> Follow {
+  claim if succeeds { is_read_from(result, names, kinds) }
+
   (first, some(second)) = names.cut(',') else panic("there are two names")
   Follow { follower: find_kind(first, kinds), leader: find_kind(second, kinds) }
 }
 
 fn find_kind(name: Str, kinds: [Text]) -> Size {
   kinds.find(unicode.name_key(name)) else fail UnknownKind { name }
+}
+
+// The name before the comma is the follower's, and the one after it is the leader's.
+pub spec fn is_read_from(follow: Follow, text: [u8], kinds: [Text]) -> Bool {
+  follow.follower < kinds.size
+    and follow.leader < kinds.size
+    and text.find(',') is some(comma)
+    and key_of(text[..comma]) == kinds[follow.follower]
+    and key_of(text[comma + 1..]) == kinds[follow.leader]
 }

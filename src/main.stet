@@ -121,6 +121,11 @@ fn read_limits(given: cli.File?, approved: Approved) -> List<Limit> {
 }
 
 fn read_follow(given: FollowNames?, kinds: [Text]) -> Follow? {
+  claim if succeeds and given is none { result is none }
+  claim if succeeds and given is some(names) {
+    result is some(pair) and follow.is_read_from(pair, names, kinds)
+  }
+
   names = try given
   follow.read(names, kinds) catch e {
     fail Failure.bad_input(
@@ -179,8 +184,12 @@ fn build(files: [cli.File], options: Build) {
           and any read_limits(limits_given, limited) returned limits {
             limits_given == options.limits
               and identical(limited, approved)
-              and keeps_every_rule(approved, tolerances, limits, saved)
               and account.is_about(approved, limits, saved)
+              and any read_follow(names, among) returned pair {
+                names == options.follow
+                  and among == approved.kinds
+                  and keeps_every_rule(approved, tolerances, limits, pair, saved)
+              }
           }
       }
     }

@@ -5,11 +5,12 @@ import parallel
 import ./dataset { Adjustment, Dataset, Offset, Town, offset_time, spans_of }
 import ./distance
 import ./fit { Target, fit_offsets }
-import ./follow { Follow, partner_of }
+import ./follow { Follow, is_among, partner_of }
 import ./grouping { ReferenceLimit }
 import ./limits { DailyTolerances, Limit, tighten }
 import ./rules {
-  fills_no_day, has_exact_exceptions, keeps_every_rule, keeps_limits, keeps_order, keeps_tolerances,
+  fills_no_day, has_exact_exceptions, keeps_every_rule, keeps_gap, keeps_limits, keeps_order,
+  keeps_tolerances,
 }
 import ./timetable { Approved, Day, Minute, Times, Timetable }
 import ./tolerance { Tolerance, window }
@@ -22,7 +23,8 @@ pub fn remodel(
   max_references: ReferenceLimit,
 ) -> Dataset {
   require approved.tables.all(table => table.has_kinds(tolerances.size))
-  claim keeps_every_rule(approved, tolerances, limits, result)
+  require is_among(follow, tolerances.size)
+  claim keeps_every_rule(approved, tolerances, limits, follow, result)
   claim result.references.size <= max_references
   claim every at, town in result.towns {
     if approved.tables[at].days.keys().is_sorted() { town.has_offsets_by_date() }
@@ -47,9 +49,11 @@ fn remodel_town(
   reference: Size,
 ) -> Town {
   require reference < references.size and table.has_kinds(tolerances.size)
+  require is_among(follow, tolerances.size)
   claim result.name == table.town and result.reference == reference
   claim keeps_tolerances(table, tolerances, result, references[reference])
   claim keeps_limits(table, limits, result, references[reference])
+  claim keeps_gap(table, follow, result, references[reference])
   claim keeps_order(table, result, references[reference])
   claim fills_no_day(table, result, references[reference])
   claim has_exact_exceptions(table, result)
@@ -62,6 +66,15 @@ fn remodel_town(
     invariant adjustments.size == kind
     invariant every done in 0..kind {
       stays_in_windows(table, daily, follow, references[reference], done, adjustments[done])
+        and moves_as_agreed(
+          table,
+          daily,
+          follow,
+          references[reference],
+          done,
+          offsets,
+          adjustments[done],
+        )
     }
 
     adjustments.push(with_exceptions(table, daily, follow, references[reference], kind, offsets))
@@ -104,8 +117,9 @@ fn targets(
 ) -> List<Target> {
   claim if table.days.keys().is_sorted() { fit.are_in_order(result) }
 
-  table.days.filter_map((day, times) => {
-    base = (try reference.days.get(day))[kind]
+  table.days.keys().filter(day => reference.days.has(day)).map(day => {
+    times = table.days[day]
+    base = reference.days[day][kind]
     allowed = window(times, daily[day], follow, kind)
     Target {
       day,
@@ -127,11 +141,18 @@ fn follower_targets(
 ) -> List<Target> {
   claim if table.days.keys().is_sorted() { fit.are_in_order(result) }
 
-  Follow { follower, leader } = follow
-  table.days.filter_map((day, times) => {
-    base = (try reference.days.get(day))[follower]
-    shift = allowed_shift(times, daily[day], follow, reference, leader_offsets, day, leader) else 0
-    exact = times[follower] + shift - base
+  targets(table, daily, follow, reference, follow.follower).map(own => {
+    day = own.day
+    shift = allowed_shift(
+      table.days[day],
+      daily[day],
+      follow,
+      reference,
+      leader_offsets,
+      day,
+      follow.leader,
+    ) else 0
+    exact = own.exact + shift
     Target { day, low: exact, exact, high: exact, is_required: shift != 0 }
   })
 }
@@ -150,7 +171,22 @@ fn allowed_shift(
   if window(times, tolerances, follow, kind).has(proposed) { proposed - times[kind] } else { none }
 }
 
-// Takes the offsets of every kind.
+// Returns none as well if the time would move without its partner. This takes every kind's offsets.
+fn agreed_shift(
+  times: Times,
+  tolerances: [Tolerance],
+  follow: Follow?,
+  reference: Timetable,
+  offsets: [List<Offset>],
+  day: Day,
+  kind: Size,
+) -> Int? {
+  shift = try allowed_shift(times, tolerances, follow, reference, offsets[kind], day, kind)
+  other = partner_of(follow, kind) else return shift
+  other_shift = allowed_shift(times, tolerances, follow, reference, offsets[other], day, other)
+  if shift == 0 or shift == other_shift { shift } else { none }
+}
+
 fn with_exceptions(
   table: Timetable,
   daily: DailyTolerances,
@@ -160,22 +196,24 @@ fn with_exceptions(
   offsets: [List<Offset>],
 ) -> Adjustment {
   proved require every day, times in table.days {
-    daily.get(day) is some(tolerances) and kind < tolerances.size and times.size == tolerances.size
+    daily.get(day) is some(tolerances)
+      and kind < tolerances.size
+      and times.size == tolerances.size
+      and is_among(follow, times.size)
   }
 
+  proved require every _, times in table.days { times.size == offsets.size }
   claim result.offsets == offsets[kind]
   claim stays_in_windows(table, daily, follow, reference, kind, result)
+  claim moves_as_agreed(table, daily, follow, reference, kind, offsets, result)
   claim every day, minute in result.exceptions {
     table.days.get(day) is some(times) and times.get(kind) == minute
   }
 
   var exceptions = Map<Day, Minute>()
   for day, times in table.days {
-    shift = allowed_shift(times, daily[day], follow, reference, offsets[kind], day, kind)
-    moves_alone = shift != 0
-      and partner_of(follow, kind) is some(other)
-      and shift != allowed_shift(times, daily[day], follow, reference, offsets[other], day, other)
-    if shift is none or moves_alone { exceptions[day] = times[kind] }
+    shift = agreed_shift(times, daily[day], follow, reference, offsets, day, kind)
+    if shift is none { exceptions[day] = times[kind] }
   }
 
   Adjustment { offsets: offsets[kind], exceptions }
@@ -193,7 +231,29 @@ spec fn stays_in_windows(
     kind < times.size
       and daily.get(day) is some(tolerances)
       and times.size == tolerances.size
+      and is_among(follow, times.size)
       and adjustment.time_on(reference, day, kind) is some(shown)
       and window(times, tolerances, follow, kind).has(shown)
+  }
+}
+
+spec fn moves_as_agreed(
+  table: Timetable,
+  daily: DailyTolerances,
+  follow: Follow?,
+  reference: Timetable,
+  kind: Size,
+  offsets: [List<Offset>],
+  adjustment: Adjustment,
+) -> Bool {
+  every day, times in table.days {
+    kind < times.size
+      and daily.get(day) is some(tolerances)
+      and times.size == tolerances.size
+      and times.size == offsets.size
+      and is_among(follow, times.size)
+      and adjustment.time_on(reference, day, kind) is some(shown)
+      and shown - times[kind]
+        == (agreed_shift(times, tolerances, follow, reference, offsets, day, kind) else 0)
   }
 }

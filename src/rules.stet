@@ -1,5 +1,6 @@
 // The publisher's rules, in terms of the times that a town's people are shown.
 import ./dataset { Dataset, Town }
+import ./follow { Follow }
 import ./limits { Limit }
 import ./timetable { Approved, Day, Timetable, last_minute }
 import ./tolerance { Tolerance }
@@ -9,6 +10,7 @@ pub spec fn keeps_every_rule(
   approved: Approved,
   tolerances: [Tolerance],
   limits: [Limit],
+  follow: Follow?,
   dataset: Dataset,
 ) -> Bool {
   dataset.kinds == approved.kinds
@@ -20,6 +22,7 @@ pub spec fn keeps_every_rule(
         and dataset.references.get(town.reference) is some(reference)
         and keeps_tolerances(table, tolerances, town, reference)
         and keeps_limits(table, limits, town, reference)
+        and keeps_gap(table, follow, town, reference)
         and keeps_order(table, town, reference)
         and fills_no_day(table, town, reference)
         and has_exact_exceptions(table, town)
@@ -58,6 +61,23 @@ pub spec fn keeps_limits(
         }
       }
     }
+  }
+}
+
+// A follower and its leader are shown exactly as far apart as they were approved.
+pub spec fn keeps_gap(
+  approved: Timetable,
+  follow: Follow?,
+  town: Town,
+  reference: Timetable,
+) -> Bool {
+  Follow { follower, leader } = follow else return true
+  every day, times in approved.days {
+    follower < times.size
+      and leader < times.size
+      and town.time_on(reference, day, follower) is some(first)
+      and town.time_on(reference, day, leader) is some(second)
+      and second - first == times[leader] - times[follower]
   }
 }
 

@@ -1,7 +1,7 @@
 // How far each time may move. The publisher's limits and the day's order are both settled here, as
 // one window for each time, so the rest of the program can treat each kind of time by itself.
 import unicode
-import ./follow { Follow, partner_of }
+import ./follow { Follow, is_among, partner_of }
 import ./sheet { Cells, Row, cells_of, key_of, rows_in }
 import ./timetable { Minute, Times, last_minute }
 
@@ -19,7 +19,7 @@ pub spec fn is_within(tolerance: Tolerance, approved: Int, published: Int) -> Bo
 
 // A follower and its leader get the same room each way, which is as much as both of them have.
 pub fn window(times: Times, tolerances: [Tolerance], follow: Follow?, kind: Size) -> Window {
-  require kind < times.size and tolerances.size == times.size
+  require kind < times.size and tolerances.size == times.size and is_among(follow, times.size)
   claim result.has(times[kind])
   claim is_within(tolerances[kind], times[kind], result.earliest)
   claim is_within(tolerances[kind], times[kind], result.latest)
@@ -57,7 +57,7 @@ pub proof fn windows_keep_order(
   follow: Follow?,
   kind: Size,
 ) {
-  require kind + 1 < times.size and tolerances.size == times.size
+  require kind + 1 < times.size and tolerances.size == times.size and is_among(follow, times.size)
   require partner_of(follow, kind) != kind + 1
 
   spec first = window(times, tolerances, follow, kind)
