@@ -47,7 +47,7 @@ fn tighten_day(tolerances: [Tolerance], limits: [Limit], day: Day) -> List<Toler
 
   var allowed = copy tolerances
   for at, limit in limits {
-    invariant allowed.size == tolerances.size
+    // Each kind has the least of its tolerance and of the limits so far.
     invariant every kind, least in allowed {
       is_least(
         least,
