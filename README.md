@@ -61,6 +61,25 @@ a blank cell, malformed minutes or dates, `from` after `to`, a row that covers n
 (such as last year's Ramadan), a wrong header or a file with no rows. A row may reach beyond the
 tables, or be looser than the tolerance.
 
+## Letting one time follow another
+Each kind of time is fitted by itself, so imsak and subuh may be shown 11 minutes apart where the
+table has 10. `--follow` names two kinds, and shifts the first by the same minutes as the second, in
+every town and on every day. They're then shown exactly as far apart as in that day's table.
+
+    tmp/prayer-offsets build 2027.csv -t tolerances.csv --follow imsak,subuh --out tmp/together
+
+**The pair moves only as far as both times may,** by their tolerances and their limits. So give both
+the same direction, as here. In sample/tolerances.csv, imsak may move only earlier and subuh only
+later, so with that file neither moves, and the dataset is larger.
+
+    time,earlier,later
+    imsak,0,1
+    subuh,0,1
+
+Any two kinds will do, and they're matched as in the tolerances. A kind that the tables don't have
+is refused with exit code 1. Anything but two different names, or a second `--follow`, exits with 2.
+The files and the summary keep their layout, and count the follower's changes like any others.
+
 ## What it writes
 `--out` names a new or empty folder, which gets all its files or none: four, or five with
 `--limits`. An empty one is replaced by a new one, so it has to be your own, and can't be a link or
@@ -117,12 +136,18 @@ References are real towns' tables, picked by a local search for a small dataset:
 and among those fits, the one that moves the fewest minutes. Both steps take the limits into
 account, and a range may run across a limit's edge.
 
+With `--follow`, the second kind is fitted in that way, and the first then takes the fewest ranges
+and exceptions that it needs to follow. An exception is still always the approved time, so a day
+when the pair moves may take a range of its own. The choice of references allows for that.
+
 A computed year for 514 towns (12.7 MB of CSV) takes about 2 seconds on four cores. Its dataset is
 0.4 MB if each time may move two minutes one way, and 3.5 MB if none may move. Every pair of towns
 is compared, so 3,000 towns take about 30 seconds and 650 MB of memory.
 
 With a minute's tolerance that year takes 0.50 MB, or 0.59 MB with the three Ramadan rows above. A
 few limits for each town add little time, but 3,000 rows that each cover every town take 15 seconds.
+It's still 0.50 MB with `--follow imsak,subuh`. A pair whose gap keeps changing costs more: 1.3 MB
+with `--follow isya,subuh`.
 
 ## What's proved and what's tested
 The proofs are about any `build` that succeeds. They go from the text of the files that it reads to
@@ -135,11 +160,13 @@ Proved of what it reads:
   not move, and without `--tolerances`, none may.
 - Each row of limits becomes one limit, in order, with its own kind, minutes, town and dates. Each
   covers an approved day.
+- The two kinds of `--follow` are the ones that are named before and after its comma.
 
 Proved of the dataset, by the three steps of the lookup above:
 - Every approved time is shown, on its own date, and no further earlier or later than its tolerance
   allows. So a time with zero tolerance is shown exactly.
 - No time is shown further earlier or later than any limit that covers it allows.
+- With `--follow`, the two times are shown exactly as far apart as they were approved, on every day.
 - No two of a day's times swap, and no two different ones become the same minute.
 - A town shows nothing on a day that its own table lacks.
 - Every exception is the approved time.
@@ -180,10 +207,13 @@ Only tested:
   offset misses, and that a reference town's own times don't change.
 - That the grouping and the fit use all the room that the limits leave, that the limits' order makes
   no difference, and that there's no "Limited times changed" without them.
+- That a pair isn't simply frozen: its second kind gets the smallest fit, and its first the smallest
+  that follows. Also that nothing follows without `--follow`.
 - That the folder gets all its files or none, and replaces nothing, through kills, power cuts and a
   second run.
 - All of `expand`. It checks the layout and each day's order as it runs, since the file may have
   been edited, but it doesn't know the approved times or the tolerances.
 
 test/whole_country.py also checks all 1.5 million times of the year above, and every row of their
-account, with a reader of its own. It then checks each time and compliance.csv under 1,545 limits.
+account, with a reader of its own. It then checks each time and compliance.csv under 1,545 limits,
+and each time with two different pairs for `--follow`.
