@@ -150,8 +150,8 @@ It's still 0.50 MB with `--follow imsak,subuh`. A pair whose gap keeps changing 
 with `--follow isya,subuh`.
 
 ## What's proved and what's tested
-The proofs are about any `build` that succeeds. They go from the text of the files that it reads to
-the text of the files that it writes, and of the lines that it prints after "Times changed".
+The proofs are about any `build` that succeeds. They relate the text of your files to the text of
+the files that it writes, and to the summary's lines below "Times changed".
 
 Proved of what it reads:
 - Every file that's named is read. Each row goes to its own town and date, with each time under its
@@ -171,44 +171,48 @@ Proved of the dataset, by the three steps of the lookup above:
 - A town shows nothing on a day that its own table lacks.
 - Every exception is the approved time.
 - Each reference is one of the approved tables, unchanged, and there are at most `--max-references`.
-- No two towns' names are the same once they're reduced to letters, accents and digits. Reducing a
-  name is only tested.
+- No two towns have the same name by the program's comparison. That it compares just letters,
+  accents and digits is only tested.
 - Towns are in order of name, and offsets in order of date.
-- dataset.json reads back as that dataset.
+- dataset.json holds that same dataset, as Stet's JSON library reads it.
 
 Proved of the account:
 - changes.csv has each time that changed, once, under its own town and with its true values, and it
   has no other row.
 - exceptions.csv has just the dataset's exceptions, with their times and reasons, by town and date.
-  That each exception has a true reason to give is checked on every run.
+  Every run checks that each exception has a reason, and stops if one has none.
 - towns.csv has a row for each town, with its own reference, its largest shifts, and its counts of
   missing days, ranges, exceptions and changes.
 - compliance.csv has a row for each limit, in order, which repeats it and gives the true number of
-  times that it covers, the number of those that changed, and their largest shifts. That taking the
-  quotes off each `*` changes no cell is checked on every run.
-- With limits, "Limited times changed" counts each covered time once, and each of those that changed.
-- The summary ends with the tables' first and last date, the number of days in that period that each
-  town's table lacks, added up, and the number of towns that lack any.
+  times that it covers, the number of those that changed, and their largest shifts. A last step
+  removes needless quotes from the file, and every run checks that this changed no cell.
+- Both numbers in "Limited times changed" are true. A time that several limits cover counts once.
+- The summary's period, its missing days and its towns with missing days are true of the tables.
 
 Where the proofs stop:
 - They rely on Stet's libraries to trim spaces, match names in any case, read dates, and read and
   write CSV and JSON. They end where each file's text is handed over to be saved.
-- They don't say that a good input is accepted, that a bad one is refused, or that nothing panics.
+- They don't say that a good input is accepted, that a bad one is refused, or that nothing crashes.
+- They don't say that the dataset is small. One that stored every time as an exception would meet
+  them all.
 
 Only tested:
 - Which inputs are accepted or refused, the messages, the command line and the summary's first five
   lines.
 - Which characters of a name count. The tests try every letter, number, space, punctuation mark,
   symbol and invisible character in Unicode.
-- Finding a file's separator, and that a stray quote can't join two lines into one row.
-- The names of the JSON's fields and of the account's columns, the order of a town's rows in
-  changes.csv, and `days` in towns.csv.
-- That the fit is the smallest, that the grouping is good, that an exception is only made where the
-  offset misses, and that a reference town's own times don't change.
-- That the grouping and the fit use all the room that the limits leave, that the limits' order makes
-  no difference, and that there's no "Limited times changed" without them.
-- That a pair isn't simply frozen: its second kind gets the smallest fit, and its first the smallest
-  that follows. Also that nothing follows without `--follow`.
+- Finding a file's separator, and that a stray quote can't join two lines into one row. It still can
+  if only a carriage return separates them (see REVIEWS.md).
+- That dataset.json has the field names and the layout shown above.
+- The names of the account's columns, the order of a town's rows in changes.csv, and `days` in
+  towns.csv.
+- That the references are well chosen, and that each town gets the fewest ranges and exceptions, as
+  "How it chooses" describes, with or without `--limits` and `--follow`.
+- That an exception is only made where it's needed, and that a reference town's own times don't
+  change.
+- That the order of the limits makes no difference.
+- That without `--limits` there's no "Limited times changed", and that without `--follow` each kind
+  of time is fitted by itself.
 - That the folder gets all its files or none, and replaces nothing, through kills, power cuts and a
   second run.
 - All of `expand`. It checks the layout and each day's order as it runs, since the file may have
