@@ -1,5 +1,44 @@
 # Reviews
 
+## 2027-01-07, at ca21f13
+No new bug. This second review looked where the one below didn't. The code is the same, so that
+review's bug and questions still stand.
+
+### For the owner to decide
+Neither is counted as a bug, since each follows from what README.md says. Each was tried.
+1. **Should the summary say how many limits were read?** A file of limits that's cut short at the end
+   of a line still builds. With the sample, and rows that keep imsak, subuh and maghrib exact from
+   2027-01-08 to 2027-01-20, losing the last row lets 38 of those maghribs move. The summary says
+   "Limited times changed: 0 of 156", which looks as good as the whole file's "0 of 234". The row is
+   also absent from compliance.csv. README.md warns of a file that's cut short only for the tables.
+2. **Should an empty `--out` folder keep its group?** It's replaced by a new one, which keeps its
+   permissions but not its group or its setgid bit. A folder that was shared with a group, with mode
+   2750, came back as 750 in the builder's own group. That would shut colleagues out, and nothing
+   that's printed says so.
+
+### What was tried
+- The ticket's "without it, every file and every line printed is as before", against a build of
+  630e8e1. 3,000 random inputs and three builds of a year for 514 towns were the same, byte for byte.
+- The fewest entries where times are close, tied or near midnight. In 3,000 random builds with a
+  limit, just one time or one `--follow` pair could move. A separate search, which took the allowed
+  shifts from the rules alone, found the same entries and minutes, and the same for the follower's
+  entries.
+- Each town's reference, against an exact fit to every reference that was chosen, for 514 towns at
+  three tolerances. None could have had fewer entries. At most 7 could have moved fewer minutes with
+  as many entries, which isn't promised. Towns with the same table got the same reference, and a
+  twin of a reference town didn't move.
+- The dataset never grew with a looser tolerance (0 to 30 minutes) or more references (1 to 50). One
+  core and four wrote the same files.
+- Other shapes of that year, each in under 5 s: 6,168 shuffled files, a limit for every town and day
+  (187,610 rows), alternate days, a different month for each town, rows of 00:00 and 23:59, and one
+  row dated 2072. If every town lacks a random 5% of its days, the dataset doubles, to 1.0 MB.
+- 32 odd names, as towns and as kinds, through `--limits`, compliance.csv, `expand` and a second
+  build. Line numbers in messages, after blank lines and open quotes.
+- Inputs through links and pipes, file names that aren't UTF-8, a closed standard output, and a write
+  that fails partway, which left nothing behind.
+- `expand` on datasets with a repeated day or field, a missing field, a null, a fraction, an endless
+  span and deep nesting. Each was refused.
+
 ## 2027-01-07, at fbd2dce
 One small bug. No input made a time break its tolerance, a limit, its day's order or a `--follow`
 gap, and none caused a panic.
