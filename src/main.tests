@@ -329,6 +329,25 @@ test "a ditto mark in quotes doesn't become a town" with scenarios {
   })
 }
 
+test "a carriage return in quotes is refused in any file, and nothing is written" with scenarios {
+  start = "town,date,imsak,subuh\n"
+  ditto_rows = "\",2027-01-02,04:01,04:11\r\",2027-01-03,04:02,04:12\n"
+  (given_as, text, line) = each(
+    ("", "{start}Solo,2027-01-01,04:00,04:10\n{ditto_rows}", 3),
+    ("", "{start}\"Banda\rAceh\",2027-01-01,05:17,05:27\n", 2),
+    ("", "town,date,\"subuh\r\"\nSolo,2027-01-01,04:10\n", 1),
+    ("tables.csv -t", "time,earlier,later\nsubuh,0,1\n\"maghrib\r\",1,0\n", 3),
+    ("tables.csv --limits", "{limits_header}subuh,0,0,\"Solo\r\",*,*\n", 2),
+  )
+
+  with_tool(() => {
+    write_file("bad.csv", text)
+    expect run_command("build {given_as} bad.csv -o out")
+      == refusal(1, "bad.csv:{line}: a cell has the line break \"<U+000D>\" in it")
+    expect read_file("out/dataset.json") is none
+  })
+}
+
 test "an option that's given twice is refused, and not ignored" with scenarios {
   (command, option) = each(
     ("build tables.csv -t strict.csv -t tolerances.csv -o out", "--tolerances"),
