@@ -27,3 +27,40 @@ test "a sheet has the same rows however it's separated, padded, quoted or spaced
   lines.insert(blank_at, blank)
   expect all_rows(lines.join("\n")) == rows.map(row => row.join("/"))
 }
+
+// Everything that ends a line, according to Unicode.
+const line_endings: List<Text> = [
+  "\n",
+  "\r\n",
+  "\r",
+  "\u{b}",
+  "\u{c}",
+  "\u{85}",
+  "\u{2028}",
+  "\u{2029}",
+]
+
+test "whatever ends a line, and wherever quotes are, each line is a row or the sheet is refused" {
+  ending = each(line_endings)
+  plain = "a,b\nc,d\ne,f"
+  for at in 0..=plain.size {
+    // The ending is added here, or takes the place of a line feed.
+    marked = "{plain[..at]}${plain[at..].trim_prefix("\n")}"
+    var texts: List<Text> = [marked]
+    for second in 0..=marked.size {
+      for first in 0..=second {
+        texts.push("{marked[..first]}\"{marked[first..second]}\"{marked[second..]}")
+      }
+    }
+
+    for text in texts {
+      rows = all_rows(text.replace("$", ending)) catch Mistake(_) { continue }
+      expect rows.size == text.replace("$", "\n").lines().count(line => line is not "" | `""`)
+    }
+  }
+}
+
+test "a page break or the like that's before or after a row is only padding" {
+  padding = each(line_endings.filter(ending => ending != "\r"))
+  expect all_rows("a,b{padding}\n{padding}\n{padding}c,d\n") == ["a/b", "c/d"]
+}
