@@ -19,6 +19,7 @@ None.
 10. compliance.csv and the summary's "Limited times changed" are true of my limits, my tables and
     the dataset that was written.
 11. With `--follow`, I'm shown the two times exactly as far apart as they were approved.
+12. Two lines of a file are never read as one row, whatever ends them.
 
 ## Other rules that a user would notice
 The owner has decided these:
@@ -54,7 +55,9 @@ These were decided here, since SPEC.md is a short brief:
   typed. The names of times are written in lower case.
 - Input is UTF-8, and may be separated by commas, semicolons, tabs or bars, as its header shows.
   Spaces around a cell, and rows of empty cells, are ignored, in a file of limits too.
-- A row is one line. A cell with a line break in it is refused, even in quotes.
+- A row is one line, which ends in LF or CR LF. A cell with a line break in it is refused, even in
+  quotes. By rule 12, that means Unicode's others too: a vertical tab, a form feed, U+0085, U+2028
+  and U+2029. Before or after a whole row, those five join nothing, and are ignored like spaces.
 - An option that's given twice is refused. So there is one file of tolerances, one of limits, one
   `--follow` and one `--town`.
 - A tolerance for a time that the tables don't have is refused, since it may be a misspelling.

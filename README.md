@@ -14,6 +14,9 @@ The exit code is 1 for a mistake in an input or an unknown town, and 2 for a wro
 that can't be read or written.
 
 ## What it reads
+In every file, a row is one line, which ends in LF or CR LF. A line break inside a row, such as a
+lone carriage return, is refused with its file and line, even in quotes.
+
 **Tables** are one or more CSV files with the same header: `town`, `date`, and then any kinds of
 time, in the order of the day. Leave out the row of a day that a town lacks.
 
@@ -201,8 +204,8 @@ Only tested:
   lines.
 - Which characters of a name count. The tests try every letter, number, space, punctuation mark,
   symbol and invisible character in Unicode.
-- Finding a file's separator, and that a stray quote can't join two lines into one row. It still can
-  if only a carriage return separates them (see REVIEWS.md).
+- Finding a file's separator, and that two lines are never read as one row, whatever ends them and
+  wherever a stray quote is.
 - That dataset.json has the field names and the layout shown above.
 - The names of the account's columns, the order of a town's rows in changes.csv, and `days` in
   towns.csv.

@@ -1,6 +1,7 @@
 // What the input files share: all are CSV with a header, often from a spreadsheet.
 import csv
 import unicode
+import ./names { quoted }
 
 // A mistake in an input file.
 pub data Mistake { line: Int, message: Text }
@@ -11,7 +12,7 @@ pub data Row { line: Int, cells: List<Text> }
 pub fn Row.mistake(self, message: Str) -> Mistake { Mistake { line: @line, message } }
 
 // Every row that this gives has as many cells as the header.
-pub type Sheet { pub readonly header: Row, reader: csv.Reader }
+pub type Sheet { pub readonly header: Row, reader: csv.Reader, lines: List<Str> }
   claim not @reader.is_exact()
 
 pub fn open(text: Str) -> Sheet {
@@ -20,8 +21,9 @@ pub fn open(text: Str) -> Sheet {
   }
 
   var reader = csv.reader(text, separator_of(text))
-  header = next_row(edit reader) else fail Mistake { line: 1, message: "the file is empty" }
-  Sheet { header, reader }
+  lines = text.trim_prefix("\u{feff}").lines()
+  header = next_row(edit reader, lines) else fail Mistake { line: 1, message: "the file is empty" }
+  Sheet { header, reader, lines }
 }
 
 const letters = ascii_set_where(c => c is 'a'..='z' | 'A'..='Z')
@@ -41,7 +43,7 @@ pub fn Sheet.next(edit self) -> Row? {
   claim if succeeds { is_next(result, (old self).remaining(), @remaining()) }
   claim if succeeds and result is some(row) { row.cells.size == @header.cells.size }
 
-  row = try next_row(edit @reader)
+  row = try next_row(edit @reader, @lines)
   if row.cells.size != @header.cells.size {
     fail row.mistake("expected {@header.cells.size} cells, but found {row.cells.size}")
   }
@@ -50,7 +52,7 @@ pub fn Sheet.next(edit self) -> Row? {
 }
 
 // Skips the rows of empty cells that spreadsheets leave behind.
-fn next_row(edit reader: csv.Reader) -> Row? {
+fn next_row(edit reader: csv.Reader, lines: [Str]) -> Row? {
   proved require not reader.is_exact()
   claim not reader.is_exact()
   claim if succeeds { is_next(result, rows_left(old reader), rows_left(reader)) }
@@ -67,6 +69,11 @@ fn next_row(edit reader: csv.Reader) -> Row? {
       fail Mistake { line: reader.line, message: "a quote isn't closed on this line" }
     }
 
+    if inner_break(lines[reader.line - 1]) is some(found) {
+      message = "a cell has the line break {quoted("{found}")} in it"
+      fail Mistake { line: reader.line, message }
+    }
+
     cells = reader.row.map(cell => copy unicode.trim(cell))
     spec after = csv.table_of(reader.remaining(), reader.separator_byte())
     prove before == [before[0]] + after
@@ -75,6 +82,14 @@ fn next_row(edit reader: csv.Reader) -> Row? {
     proof tidied_by_row(before[0], after)
     if cells.any(cell => not cell.is_empty()) { return Row { line: reader.line, cells } }
   }
+}
+
+// Only LF and CR LF end a row, so any of Unicode's other line breaks would join the text on its two
+// sides into one.
+fn inner_break(line: Str) -> Char? {
+  unicode.trim(line).chars.first_where(c => {
+    c is '\r' | '\u{b}' | '\u{c}' | '\u{85}' | '\u{2028}' | '\u{2029}'
+  })
 }
 
 // A row's cells, as a proof sees them.
