@@ -492,6 +492,26 @@ test "where limits overlap, the least holds in each direction" with scenarios {
   })
 }
 
+test "the summary counts a repeated limit each time, and no blank row" with scenarios {
+  with_tool(() => {
+    write_file(
+      "tables.csv",
+      "town,date,imsak,subuh\r\n\"Banda Aceh\",2027-01-01,05:17,\"05:27\"\r\n"
+        + "\"Banda Aceh\",2027-01-02,05:18,\"05:28\"\r\n",
+    )
+    write_file(
+      "limits.csv",
+      "time,earlier,later,town,from,to\r\nimsak,0,0,\"Banda Aceh\",*,\"*\"\r\n\r\n"
+        + "subuh,0,0,*,2027-01-02,*\r\n,,,,,\r\nsubuh,0,0,*,2027-01-02,*\r\n",
+    )
+    expect run_command("build tables.csv --limits limits.csv -o out") == CommandResult {
+      stdout: "Towns: 1\nReference tables: 1\nOffset ranges: 2\nExceptions: 0\n"
+        + "Times changed: 0 of 4\nLimits: 3\nLimited times changed: 0 of 3\n"
+        + "Period: 2027-01-01 to 2027-01-02\nMissing days: 0\nTowns with missing days: 0\n",
+    }
+  })
+}
+
 test "without tolerances, a limit lets nothing move" with scenarios {
   with_tool(() => {
     write_file("limits.csv", limits_header + "*,1,1,*,*,*\n")
