@@ -168,7 +168,8 @@ test "the summary counts each limited time once, and only if there are limits" (
   expect expected.size == 8
   if not limits.is_empty() {
     changed = shifts.count(shift => shift != 0)
-    expected.insert(5, "Limited times changed: {changed} of {shifts.size}")
+    expected.insert(5, "Limits: {limits.size}")
+    expected.insert(6, "Limited times changed: {changed} of {shifts.size}")
   }
 
   expect Account.new(approved, limits, remodeled).summary() == expected.join("\n")

@@ -24,20 +24,22 @@ spec fn has_same_towns(approved: Approved, dataset: Dataset) -> Bool {
     and every at, town in dataset.towns { town.name == approved.tables[at].town }
 }
 
-// The text ends with the limited times, if there are limits, and then the period and the counts of
-// missing days. The lines above are only tested.
+// The text ends with the number of limits and their times, if there are limits, and then the period
+// and the counts of missing days. The lines above are only tested.
 pub spec fn Account.is_summary(self, text: [u8]) -> Bool {
   (first, last) = @coverage.period else return false
-  limited_line: List<u8> = if @limits.size == 0 {
+  limit_lines: List<u8> = if @limits.size == 0 {
     ""
   } else {
-    "\nLimited times changed: "
+    "\nLimits: "
+      + signed_decimal(@limits.size)
+      + "\nLimited times changed: "
       + signed_decimal(@limited.changed)
       + " of "
       + signed_decimal(@limited.covered)
   }
 
-  ending: List<u8> = limited_line
+  ending: List<u8> = limit_lines
     + "\nPeriod: "
     + date_text(first)
     + " to "
