@@ -17,7 +17,7 @@ None.
 9. No two towns of a dataset that's built have names that differ only in spaces, punctuation,
    symbols, invisible characters or case.
 10. compliance.csv and the summary's "Limited times changed" are true of my limits, my tables and
-    the dataset that was written.
+    the dataset that was written. "Limits" is the true number of limits that it was built under.
 11. With `--follow`, I'm shown the two times exactly as far apart as they were approved.
 12. Two lines of a file are never read as one row, whatever ends them.
 
@@ -41,7 +41,9 @@ The owner has decided these:
 - A limit that could silently do nothing is refused: an unknown kind or town, a blank cell, a row
   that covers no approved time, or a file with no rows. One that's looser than the tolerance is fine.
 - Only with `--limits`, the account has compliance.csv, where a time counts in every row that covers
-  it, and the summary has "Limited times changed", where it counts once.
+  it, and the summary has "Limits" and "Limited times changed", where a time counts once.
+- There's no option to state the towns or the period. Tables are yearly, so ten years with thousands
+  of limits may be slow.
 
 These were decided here, since SPEC.md is a short brief:
 - The whole build is refused for a blank or malformed time, a day whose times are out of order, a

@@ -129,9 +129,16 @@ that covers it, and a missing day counts nowhere.
     time,earlier,later,town,from,to,covered,changed,most_earlier,most_later
     maghrib,0,0,*,2027-02-08,2027-03-09,15322,0,0,0
 
-The summary then has one more line, after "Times changed", in which each covered time counts once:
+The summary then has two more lines, after "Times changed". The first is the number of limits that
+were read, and so of rows in compliance.csv. A repeated row counts each time, and a blank one
+doesn't count. In the second, each covered time counts once.
 
+    Limits: 1
     Limited times changed: 0 of 15322
+
+**Check "Limits" and `covered` against what you meant.** The program can't detect a row that your
+file has lost, or a mistyped date that still covers some day. The times that are left out may then
+move by their whole tolerance, while "Limited times changed" still says 0.
 
 ## How it chooses
 References are real towns' tables, picked by a local search for a small dataset: at most 12, or
@@ -189,6 +196,7 @@ Proved of the account:
 - compliance.csv has a row for each limit, in order, which repeats it and gives the true number of
   times that it covers, the number of those that changed, and their largest shifts. A last step
   removes needless quotes from the file, and every run checks that this changed no cell.
+- "Limits" is the number of limits that were read, and that the dataset was built under.
 - Both numbers in "Limited times changed" are true. A time that several limits cover counts once.
 - The summary's period, its missing days and its towns with missing days are true of the tables.
 
@@ -214,8 +222,8 @@ Only tested:
 - That an exception is only made where it's needed, and that a reference town's own times don't
   change.
 - That the order of the limits makes no difference.
-- That without `--limits` there's no "Limited times changed", and that without `--follow` each kind
-  of time is fitted by itself.
+- That without `--limits` there's no "Limits" or "Limited times changed", and that without
+  `--follow` each kind of time is fitted by itself.
 - That the folder gets all its files or none, and replaces nothing, through kills, power cuts and a
   second run.
 - All of `expand`. It checks the layout and each day's order as it runs, since the file may have

@@ -63,8 +63,8 @@ pub fn Account.summary(self) -> Text {
   (first, last) = @coverage.period else panic("every file of tables has a row")
   towns = @dataset.towns
   time_count = towns.sum(town => day_count(town)) * @dataset.kinds.size
-  limited_line = if @has_limits() {
-    "\nLimited times changed: {@limited.changed} of {@limited.covered}"
+  limit_lines = if @has_limits() {
+    "\nLimits: {@limits.size}\nLimited times changed: {@limited.changed} of {@limited.covered}"
   } else {
     ""
   }
@@ -74,7 +74,7 @@ pub fn Account.summary(self) -> Text {
     Reference tables: {@dataset.references.size}
     Offset ranges: {towns.sum(town => range_count(town))}
     Exceptions: {towns.sum(town => exception_count(town))}
-    Times changed: {@changes.sum(list => list.size)} of {time_count}{limited_line}
+    Times changed: {@changes.sum(list => list.size)} of {time_count}{limit_lines}
     Period: {date_text(first)} to {date_text(last)}
     Missing days: {@coverage.missing_days.sum()}
     Towns with missing days: {@coverage.missing_days.count(days => days != 0)}

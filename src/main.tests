@@ -448,17 +448,17 @@ fn build_february(limit_rows: Str, tolerances: Str = tolerances_csv) -> CommandR
   run_command("build february.csv -t tolerances.csv --limits limits.csv -o out --max-references 1")
 }
 
-fn february_summary(limited: Str) -> CommandResult {
+fn february_summary(limit_count: Int, limited: Str) -> CommandResult {
   CommandResult {
     stdout: "Towns: 3\nReference tables: 1\nOffset ranges: 6\nExceptions: 1\n"
-      + "Times changed: 4 of 52\nLimited times changed: {limited}\n"
+      + "Times changed: 4 of 52\nLimits: {limit_count}\nLimited times changed: {limited}\n"
       + "Period: 2027-02-04 to 2027-02-12\nMissing days: 1\nTowns with missing days: 1\n",
   }
 }
 
 test "a limit keeps Ramadan's maghribs exact, and the other times may still move" with scenarios {
   with_tool(() => {
-    expect build_february(ramadan_row) == february_summary("0 of 15")
+    expect build_february(ramadan_row) == february_summary(1, "0 of 15")
     expect run_command("expand out/dataset.json --town Solo").stdout == """
       town,date,subuh,maghrib
       Solo,2027-02-05,04:19,18:06
@@ -476,7 +476,7 @@ test "a limit keeps Ramadan's maghribs exact, and the other times may still move
 
 test "where limits overlap, the least holds in each direction" with scenarios {
   with_tool(() => {
-    expect build_february(solo_rows, looser_csv) == february_summary("4 of 16")
+    expect build_february(solo_rows, looser_csv) == february_summary(3, "4 of 16")
     expect run_command("expand out/dataset.json --town Solo").stdout == """
       town,date,subuh,maghrib
       Solo,2027-02-05,04:19,18:06
@@ -678,8 +678,9 @@ test "each day keeps its own gap, within the limits, and names match in any case
     .replace("Solo,2027-02-12,04:11,04:21", "Solo,2027-02-12,04:12,04:22")
   with_tool(() => {
     write_file("limits.csv", limits_header + "*,0,0,Solo,2027-02-11,2027-02-11\n")
-    expect build_imsak("--limits limits.csv --follow Imsak,SUBUH", source)
-      == imsak_summary("Exceptions: 3\nTimes changed: 4 of 78\nLimited times changed: 0 of 3")
+    expect build_imsak("--limits limits.csv --follow Imsak,SUBUH", source) == imsak_summary(
+      "Exceptions: 3\nTimes changed: 4 of 78\nLimits: 1\nLimited times changed: 0 of 3"
+    )
     expect run_command("expand out/dataset.json --town Solo").stdout == """
       town,date,imsak,subuh,maghrib
       Solo,2027-02-05,04:09,04:19,18:06

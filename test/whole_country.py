@@ -158,7 +158,8 @@ def check_limits(folder, approved, limits, summary):
     assert pathlib.Path(folder, "compliance.csv").read_text().splitlines() == expected
     changed = sum(shift != 0 for shift in limited.values())
     assert changed > 0
-    assert summary.splitlines()[5] == f"Limited times changed: {changed} of {len(limited)}"
+    assert summary.splitlines()[5] == f"Limits: {len(limits)}"
+    assert summary.splitlines()[6] == f"Limited times changed: {changed} of {len(limited)}"
 
 
 def write_tolerances(name, tolerances):
