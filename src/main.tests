@@ -696,6 +696,56 @@ test "each day keeps its own gap, within the limits, and names match in any case
   })
 }
 
+fn frozen_warning(first: Str, second: Str) -> Text {
+  "prayer-offsets: warning: {first} and {second} have no tolerance in the same direction, "
+    + "so with --follow neither moves\n"
+}
+
+// Solo's times rise a day after the others', so either would save an exception by moving.
+const lagging_csv = """
+  town,date,imsak,subuh
+  Bogor,2027-02-04,04:26,04:36
+  Bogor,2027-02-05,04:26,04:36
+  Bogor,2027-02-06,04:27,04:37
+  Bogor,2027-02-07,04:27,04:37
+  Bogor,2027-02-08,04:27,04:37
+  Depok,2027-02-04,04:27,04:37
+  Depok,2027-02-05,04:27,04:37
+  Depok,2027-02-06,04:28,04:38
+  Depok,2027-02-07,04:28,04:38
+  Depok,2027-02-08,04:28,04:38
+  Solo,2027-02-04,04:09,04:19
+  Solo,2027-02-05,04:09,04:19
+  Solo,2027-02-06,04:09,04:19
+  Solo,2027-02-07,04:10,04:20
+  Solo,2027-02-08,04:10,04:20
+
+  """
+
+test "a pair that can't use its tolerance is built exactly, with a warning" with scenarios {
+  (rows, names, warning) = each(
+    ("imsak,1,0\nsubuh,0,1\n", "imsak,subuh", frozen_warning("imsak", "subuh")),
+    ("subuh,1,1\n", "Subuh,IMSAK", frozen_warning("subuh", "imsak")),
+  )
+
+  command = "build tables.csv -t tolerances.csv --follow {names} -o out --max-references 1"
+  with_tool(() => {
+    write_file("tables.csv", lagging_csv)
+    write_file("tolerances.csv", "time,earlier,later\n{rows}")
+    expect run_command(command) == CommandResult {
+      stdout: "Towns: 3\nReference tables: 1\nOffset ranges: 6\nExceptions: 2\n"
+        + "Times changed: 0 of 30\nPeriod: 2027-02-04 to 2027-02-08\n"
+        + "Missing days: 0\nTowns with missing days: 0\n",
+      stderr: warning,
+    }
+
+    expect run_command("expand out/dataset.json") == CommandResult { stdout: lagging_csv }
+
+    // A build that fails has no warning.
+    expect run_command(command) == refusal(2, "can't create out: it already exists")
+  })
+}
+
 test "a time that the tables lack can't follow or lead, and nothing is written" with scenarios {
   names = each("imsak,shubuh", "shubuh,imsak")
   with_tool(() => {
