@@ -746,6 +746,31 @@ test "a pair that can't use its tolerance is built exactly, with a warning" with
   })
 }
 
+test "there's a warning just if one of a pair could move alone, but no shift suits both"
+    with scenarios {
+  imsak = (each(0, 1), each(0, 2))
+  subuh = (each(0, 2), each(0, 1))
+  rows = "imsak,{imsak.0},{imsak.1}\nsubuh,{subuh.0},{subuh.1}\nmaghrib,1,1\n"
+  takers = [-2, -1, 1, 2].map(shift => {
+    [imsak, subuh].count(((earlier, later)) => -earlier <= shift <= later)
+  })
+
+  warning = if takers.max() == 1 { frozen_warning("imsak", "subuh") } else { "" }
+  (options, expected) = each(
+    ("--follow imsak,subuh", warning),
+    ("--follow imsak,subuh --limits exact.csv", warning),
+    ("", ""),
+  )
+
+  with_tool(() => {
+    write_file("tables.csv", imsak_csv)
+    write_file("tolerances.csv", "time,earlier,later\n{rows}")
+    write_file("exact.csv", limits_header + "*,0,0,*,*,*\n")
+    ran = run_command("build tables.csv -t tolerances.csv {options} -o out")
+    expect ran.exit_code == 0 and ran.stderr == expected
+  })
+}
+
 test "a time that the tables lack can't follow or lead, and nothing is written" with scenarios {
   names = each("imsak,shubuh", "shubuh,imsak")
   with_tool(() => {
