@@ -68,7 +68,8 @@ These were decided here, since SPEC.md is a short brief:
   on one can leave the other more of its own tolerance, and so can `--follow`. The two times that it
   names can't meet, so they don't share the minutes between them.
 - `--follow` loosens nothing (rule 1). The pair moves only as far as both times may, so if one may
-  move only earlier and the other only later, neither moves. That isn't refused.
+  move only earlier and the other only later, neither moves. That isn't refused. Its warning comes
+  after the summary, and only if `build` exits with 0.
 - A follower's exception is the approved time too (rule 7). So on a day when the pair moves, the
   follower gets there by an offset, even if that takes a range of one day.
 - References are chosen with `--follow` in view, so it can change how other times are shown too.

@@ -79,6 +79,11 @@ later, so with that file neither moves, and the dataset is larger.
     imsak,0,1
     subuh,0,1
 
+If either has a tolerance, but there's no direction in which both do, a build that succeeds says so
+on standard error, and still exits with 0. Only the tolerances decide this, and not the limits.
+
+    prayer-offsets: warning: imsak and subuh have no tolerance in the same direction, so with --follow neither moves
+
 Any two kinds will do, and they're matched as in the tolerances. A kind that the tables don't have
 is refused with exit code 1. Anything but two different names, or a second `--follow`, exits with 2.
 The files and the summary keep their layout, and count the follower's changes like any others.
@@ -208,8 +213,8 @@ Where the proofs stop:
   them all.
 
 Only tested:
-- Which inputs are accepted or refused, the messages, the command line and the summary's first five
-  lines.
+- Which inputs are accepted or refused, the messages, when `--follow` warns, the command line and
+  the summary's first five lines.
 - Which characters of a name count. The tests try every letter, number, space, punctuation mark,
   symbol and invisible character in Unicode.
 - Finding a file's separator, and that two lines are never read as one row, whatever ends them and

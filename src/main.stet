@@ -220,6 +220,15 @@ fn build(files: [cli.File], options: Build) {
   io.with_stdout(add => add("{account.summary()}\n")) catch e {
     fail Failure.file_trouble("{options.out} was created, but its summary was lost: {e}")
   }
+
+  if pair is some(both) and tolerance.is_wasted(tolerances, both) {
+    named = "{approved.kinds[both.follower]} and {approved.kinds[both.leader]}"
+    warn("{named} have no tolerance in the same direction, so with --follow neither moves")
+  }
+}
+
+fn warn(message: Str) {
+  Log.line("prayer-offsets: warning: {system.unquoted_line(message)}")
 }
 
 fn print_tables(file: cli.File, options: Expand) {

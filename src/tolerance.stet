@@ -89,6 +89,13 @@ fn usable(tolerances: [Tolerance], follow: Follow?, kind: Size) -> Tolerance {
   tighter(tolerances[kind], tolerances[partner])
 }
 
+// Returns true if either of a pair has some tolerance, but together they can use none.
+pub fn is_wasted(tolerances: [Tolerance], pair: Follow) -> Bool {
+  (one, other) = (tolerances[pair.follower], tolerances[pair.leader])
+  exact = Tolerance {}
+  (one != exact or other != exact) and tighter(one, other) == exact
+}
+
 fn tighter(one: Tolerance, other: Tolerance) -> Tolerance {
   Tolerance { earlier: min(one.earlier, other.earlier), later: min(one.later, other.later) }
 }
