@@ -1,9 +1,9 @@
 #!/bin/sh
 # On a real disk, an empty folder that's shared with a group is still shared after a build.
 set -eu
-mkdir out
+touch probe
 for group in $(id -G) 4242; do
-  if [ "$group" != "$(id -g)" ] && chgrp "$group" out 2> /dev/null; then break; fi
+  if [ "$group" != "$(id -g)" ] && chgrp "$group" probe 2> /dev/null; then break; fi
   group=
 done
 
@@ -13,12 +13,38 @@ if [ -z "$group" ]; then
 fi
 
 umask 022
-chmod 2750 out
 printf 'town,date,subuh\nSolo,2027-01-01,04:01\n' > tables.csv
-"$PROGRAM" build tables.csv -o out > /dev/null
 
-found=$(stat -c '%a:%g' out out/* | uniq | paste -s -d ' ')
-if [ "$found" != "2750:$group 644:$group" ]; then
-  echo "the folder was 2750:$group, but it and its files are now $found"
-  exit 1
-fi
+# Takes a name, a mode and a group.
+make_folder() {
+  mkdir "$1"
+  chgrp "$3" "$1"
+  chmod "00$2" "$1"  # Without the zeros, chmod would leave an inherited setgid bit.
+}
+
+# Builds into the first folder, which has to end up like the second, where a file is made by hand.
+expect_like() {
+  "$PROGRAM" build tables.csv -o "$1" > /dev/null
+  touch "$2/file"
+  found=$(stat -c '%a:%g' "$1" "$1"/* | uniq)
+  expected=$(stat -c '%a:%g' "$2" "$2/file")
+  if [ "$found" != "$expected" ]; then
+    echo "$1 and its files are" $found "and not" $expected
+    exit 1
+  fi
+}
+
+for parent in 755 2755; do
+  make_folder $parent $parent "$group"
+  for mode in 750 2750; do
+    for each in "$group" "$(id -g)"; do
+      name=$parent/$mode-$each
+      make_folder "$name" $mode "$each"
+      make_folder "$name-twin" $mode "$each"
+      expect_like "$name" "$name-twin"
+
+      mkdir "$name/new-twin"
+      expect_like "$name/new" "$name/new-twin"
+    done
+  done
+done
