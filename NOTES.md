@@ -20,6 +20,7 @@ None.
     the dataset that was written. "Limits" is the true number of limits that it was built under.
 11. With `--follow`, I'm shown the two times exactly as far apart as they were approved.
 12. Two lines of a file are never read as one row, whatever ends them.
+13. A build that succeeds never changes the group of my `--out` folder.
 
 ## Other rules that a user would notice
 The owner has decided these:
@@ -86,6 +87,10 @@ These were decided here, since SPEC.md is a short brief:
   days that every town lacks at either end, and a town with no rows at all, aren't counted.
 - In the account, a name that a spreadsheet would run as a formula gets a ' before it. The dataset
   and `expand` keep names as they are.
+- An empty `--out` folder keeps its permissions less the umask, so 2770 usually becomes 2750. It
+  doesn't keep an access list or a sticky bit.
+- An empty `--out` folder whose name is over 238 bytes can't have its group set. So it's refused,
+  unless it and its parent are both in my own group, with no setgid bit.
 - If the summary can't be printed, the folder stays, and `build` says so and exits with 2.
 - `expand` prints nothing if a town that it would print is damaged or listed twice, or if that
   town's reference or the list of kinds is damaged.

@@ -93,6 +93,10 @@ The files and the summary keep their layout, and count the follower's changes li
 `--limits`. An empty one is replaced by a new one, so it has to be your own, and can't be a link or
 be named as `.`. The folder that holds it has to exist.
 
+An empty folder keeps its group and its setgid bit, and its files get the group that any file made
+in it would. Where `build` can't keep those, as when you aren't in that group, it exits with 2 and
+leaves the folder as it was. Name a new folder inside it instead.
+
 | File | What it holds |
 |-|-|
 | dataset.json | The compact dataset, exceptions included. The app needs only this. |
@@ -231,6 +235,7 @@ Only tested:
   `--follow` each kind of time is fitted by itself.
 - That the folder gets all its files or none, and replaces nothing, through kills, power cuts and a
   second run.
+- That an empty `--out` folder keeps its group and its setgid bit, or else is refused.
 - All of `expand`. It checks the layout and each day's order as it runs, since the file may have
   been edited, but it doesn't know the approved times or the tolerances.
 

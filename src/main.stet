@@ -1,9 +1,14 @@
 // The command line and the files. No other module reads or writes anything.
+part folder_group
+
 import cli
+import error
+import file_details
 import file_trees
 import io
 import json
-import system
+import system { OpenFile }
+import unix { FileInfo, Metadata }
 import ./account { Account }
 import ./dataset { Dataset }
 import ./expand
@@ -136,11 +141,12 @@ fn read_follow(given: FollowNames?, kinds: [Text]) -> Follow? {
 
 // The folder appears whole or not at all, and never replaces one that has anything in it.
 fn save(out: Path, remodeled: Dataset, account: Account) {
-  claim never uses files except [file_trees.save_tree_with, add_file]
+  claim never uses files except [files.read, file_trees.save_tree_with, keep_group, add_file]
   claim before file_trees.save_tree_with(to, options, _) {
     to == out and not options.replace_target
   }
 
+  claim before add_file(_, _, _) { keep_group(out) returned _ }
   claim before add_file(_, name, text) {
     (name == "dataset.json" and json.try_decode<Dataset>(text) == remodeled)
       or (name == "changes.csv" and account.is_changes_csv(text))
@@ -156,6 +162,7 @@ fn save(out: Path, remodeled: Dataset, account: Account) {
   }
 
   file_trees.save_tree_with(out, options, (edit folder) => {
+    keep_group(out)
     add_file(edit folder, "dataset.json", remodeled.to_json())
     add_file(edit folder, "changes.csv", account.changes_csv())
     add_file(edit folder, "exceptions.csv", account.exceptions_csv())
@@ -163,7 +170,10 @@ fn save(out: Path, remodeled: Dataset, account: Account) {
     if account.has_limits() {
       add_file(edit folder, "compliance.csv", account.compliance_csv())
     }
-  })
+  }) catch error.Error(e) {
+    if e.code == "exists" and is_empty_folder_of_another_user(out) { fail GroupNotKept {} }
+    fail e
+  }
 }
 
 fn add_file(edit folder: file_trees.TreeWriter, name: Str, text: Str) {

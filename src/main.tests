@@ -472,9 +472,9 @@ test "what a killed build left behind, even if it's been opened up, can't cost a
 
     if each(false, true) { write_file(".partial-tree-of-out/.partial-tree-lock", "") }
 
-    is_built = run_command("build tables.csv -o out").exit_code == 0
+    expect run_command("build tables.csv -o out").exit_code == 0
     expect mode_and_group("out") == (0o2750, 50)
-    expect mode_and_group("out/dataset.json") == if is_built { (0o644, 50) } else { none }
+    expect mode_and_group("out/dataset.json") == (0o644, 50)
   })
 }
 
