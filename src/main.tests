@@ -38,6 +38,41 @@ pub fn refusal(exit_code: Int, message: Str) -> CommandResult {
   CommandResult { exit_code, stderr: "prayer-offsets: {message}\n" }
 }
 
+// What `build` prints. `changed` is like "1 of 18", and `limits` has the number of limits and the
+// limited times that changed.
+pub data Summary {
+  towns: Int,
+  references: Int = 1,
+  ranges: Int,
+  exceptions: Int = 0,
+  changed: Text,
+  limits: (Int, Text)? = none,
+  period: Text,
+  missing_days: Int = 0,
+  towns_with_missing_days: Int = 0,
+}
+
+pub fn success(summary: Summary, stderr: Str = "") -> CommandResult {
+  limit_lines = match summary.limits {
+    some((count, changed)) => "\nLimits: {count}\nLimited times changed: {changed}"
+    none => ""
+  }
+
+  stdout = """
+    Towns: {summary.towns}
+    Reference tables: {summary.references}
+    Offset ranges: {summary.ranges}
+    Exceptions: {summary.exceptions}
+    Times changed: {summary.changed}{limit_lines}
+    Period: {summary.period}
+    Missing days: {summary.missing_days}
+    Towns with missing days: {summary.towns_with_missing_days}
+
+    """
+
+  CommandResult { stdout, stderr }
+}
+
 test "build writes the dataset" with scenarios {
   with_tool(() => {
     expect run_command("build tables.csv -t tolerances.csv -o out").exit_code == 0
@@ -54,16 +89,16 @@ test "build writes the dataset" with scenarios {
 
 test "build accounts for every change" with scenarios {
   with_tool(() => {
-    expect run_command("build tables.csv -t tolerances.csv -o out").stdout.lines() == [
-      "Towns: 2",
-      "Reference tables: 1",
-      "Offset ranges: 4",
-      "Exceptions: 1",
-      "Times changed: 1 of 18",
-      "Period: 2027-01-01 to 2027-01-05",
-      "Missing days: 1",
-      "Towns with missing days: 1",
-    ]
+    expect run_command("build tables.csv -t tolerances.csv -o out") == success(Summary {
+      towns: 2,
+      ranges: 4,
+      exceptions: 1,
+      changed: "1 of 18",
+      period: "2027-01-01 to 2027-01-05",
+      missing_days: 1,
+      towns_with_missing_days: 1,
+    })
+
     expect read_file("out/changes.csv")
       == "town,date,time,approved,shown,minutes,direction\nSolo,2027-01-02,subuh,04:01,04:02,1,later\n"
     expect read_file("out/exceptions.csv")
@@ -92,11 +127,14 @@ const leap_csv = """
 test "missing days are announced, and still allowed" with scenarios {
   with_tool(() => {
     write_file("leap.csv", leap_csv)
-    expect run_command("build leap.csv -o out --max-references 1") == CommandResult {
-      stdout: "Towns: 3\nReference tables: 1\nOffset ranges: 6\nExceptions: 0\n"
-        + "Times changed: 0 of 18\nPeriod: 2028-02-27 to 2028-03-01\n"
-        + "Missing days: 3\nTowns with missing days: 2\n",
-    }
+    expect run_command("build leap.csv -o out --max-references 1") == success(Summary {
+      towns: 3,
+      ranges: 6,
+      changed: "0 of 18",
+      period: "2028-02-27 to 2028-03-01",
+      missing_days: 3,
+      towns_with_missing_days: 2,
+    })
 
     expect run_command("expand out/dataset.json --town pare-pare")
       == CommandResult { stdout: "town,date,subuh,maghrib\n{leap_csv.lines()[5..8].join("\n")}\n" }

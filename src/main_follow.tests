@@ -1,38 +1,34 @@
 // `build --follow`, and its warning.
 import server/scenarios { CommandResult, read_file, run_command, write_file }
-import ./main { limits_header, refusal, with_tool }
+import ./february
+import ./main { Summary, limits_header, refusal, success, with_tool }
+import ./timetable { clock_text, parse_minute }
 
-// Imsak is always ten minutes before subuh.
-const imsak_csv = """
-  town,date,imsak,subuh,maghrib
-  Bogor,2027-02-04,04:26,04:36,18:21
-  Bogor,2027-02-05,04:26,04:36,18:21
-  Bogor,2027-02-06,04:27,04:37,18:21
-  Bogor,2027-02-07,04:27,04:37,18:20
-  Bogor,2027-02-08,04:27,04:37,18:20
-  Bogor,2027-02-09,04:28,04:38,18:20
-  Bogor,2027-02-10,04:28,04:38,18:20
-  Bogor,2027-02-11,04:28,04:38,18:19
-  Bogor,2027-02-12,04:29,04:39,18:19
-  Depok,2027-02-04,04:27,04:37,18:20
-  Depok,2027-02-05,04:27,04:37,18:20
-  Depok,2027-02-06,04:28,04:38,18:20
-  Depok,2027-02-07,04:28,04:38,18:19
-  Depok,2027-02-08,04:28,04:38,18:19
-  Depok,2027-02-09,04:29,04:39,18:19
-  Depok,2027-02-10,04:29,04:39,18:19
-  Depok,2027-02-11,04:29,04:39,18:18
-  Depok,2027-02-12,04:30,04:40,18:18
-  Solo,2027-02-05,04:09,04:19,18:06
-  Solo,2027-02-06,04:09,04:19,18:06
-  Solo,2027-02-07,04:10,04:20,18:05
-  Solo,2027-02-08,04:09,04:19,18:05
-  Solo,2027-02-09,04:10,04:20,18:05
-  Solo,2027-02-10,04:11,04:21,18:05
-  Solo,2027-02-11,04:10,04:20,18:04
-  Solo,2027-02-12,04:11,04:21,18:04
+const imsak_csv = with_imsak(
+  february.bogor_and_depok + """
+    Solo,2027-02-05,04:19,18:06
+    Solo,2027-02-06,04:19,18:06
+    Solo,2027-02-07,04:20,18:05
+    Solo,2027-02-08,04:19,18:05
+    Solo,2027-02-09,04:20,18:05
+    Solo,2027-02-10,04:21,18:05
+    Solo,2027-02-11,04:20,18:04
+    Solo,2027-02-12,04:21,18:04
 
-  """
+    """
+)
+
+// Adds a column for imsak, which is always ten minutes before subuh.
+fn with_imsak(source: Str) -> Text {
+  var text = "town,date,imsak,subuh,maghrib\n"
+  for line in source.lines()[1..] {
+    [town, date, subuh, maghrib] = line.split(',').list() else panic("a row has four cells")
+    imsak = clock_text((parse_minute(subuh) else panic("not a time")) - 10)
+    text.add("{town},{date},{imsak},{subuh},{maghrib}\n")
+  }
+
+  text
+}
 
 fn build_imsak(options: Str, source: Str = imsak_csv) -> CommandResult {
   write_file("imsak.csv", source)
@@ -40,17 +36,10 @@ fn build_imsak(options: Str, source: Str = imsak_csv) -> CommandResult {
   run_command("build imsak.csv -t tolerances.csv {options} -o out --max-references 1")
 }
 
-fn imsak_summary(counts: Str) -> CommandResult {
-  CommandResult {
-    stdout: "Towns: 3\nReference tables: 1\nOffset ranges: 9\n{counts}\n"
-      + "Period: 2027-02-04 to 2027-02-12\nMissing days: 1\nTowns with missing days: 1\n",
-  }
-}
-
 test "imsak follows subuh, and its changes are counted like any others" with scenarios {
   with_tool(() => {
     expect build_imsak("--follow imsak,subuh")
-      == imsak_summary("Exceptions: 0\nTimes changed: 10 of 78")
+      == february.summary(ranges: 9, exceptions: 0, changed: "10 of 78")
     expect run_command("expand out/dataset.json --town Solo").stdout == """
       town,date,imsak,subuh,maghrib
       Solo,2027-02-05,04:09,04:19,18:06
@@ -68,7 +57,7 @@ test "imsak follows subuh, and its changes are counted like any others" with sce
 
 test "without --follow, imsak and subuh are fitted separately" with scenarios {
   with_tool(() => {
-    expect build_imsak("") == imsak_summary("Exceptions: 0\nTimes changed: 8 of 78")
+    expect build_imsak("") == february.summary(ranges: 9, exceptions: 0, changed: "8 of 78")
     expect run_command("expand out/dataset.json --town Solo").stdout == """
       town,date,imsak,subuh,maghrib
       Solo,2027-02-05,04:08,04:19,18:06
@@ -104,9 +93,8 @@ test "each day keeps its own gap, within the limits, and names match in any case
     .replace("Solo,2027-02-12,04:11,04:21", "Solo,2027-02-12,04:12,04:22")
   with_tool(() => {
     write_file("limits.csv", limits_header + "*,0,0,Solo,2027-02-11,2027-02-11\n")
-    expect build_imsak("--limits limits.csv --follow Imsak,SUBUH", source) == imsak_summary(
-      "Exceptions: 3\nTimes changed: 4 of 78\nLimits: 1\nLimited times changed: 0 of 3"
-    )
+    expect build_imsak("--limits limits.csv --follow Imsak,SUBUH", source)
+      == february.summary(ranges: 9, exceptions: 3, changed: "4 of 78", limits: (1, "0 of 3"))
     expect run_command("expand out/dataset.json --town Solo").stdout == """
       town,date,imsak,subuh,maghrib
       Solo,2027-02-05,04:09,04:19,18:06
@@ -155,16 +143,18 @@ test "a pair that can't use its tolerance is built exactly, with a warning" with
   )
 
   command = "build tables.csv -t tolerances.csv --follow {names} -o out --max-references 1"
+  summary = Summary {
+    towns: 3,
+    ranges: 6,
+    exceptions: 2,
+    changed: "0 of 30",
+    period: "2027-02-04 to 2027-02-08",
+  }
+
   with_tool(() => {
     write_file("tables.csv", lagging_csv)
     write_file("tolerances.csv", "time,earlier,later\n{rows}")
-    expect run_command(command) == CommandResult {
-      stdout: "Towns: 3\nReference tables: 1\nOffset ranges: 6\nExceptions: 2\n"
-        + "Times changed: 0 of 30\nPeriod: 2027-02-04 to 2027-02-08\n"
-        + "Missing days: 0\nTowns with missing days: 0\n",
-      stderr: warning,
-    }
-
+    expect run_command(command) == success(summary, stderr: warning)
     expect run_command("expand out/dataset.json") == CommandResult { stdout: lagging_csv }
 
     // A build that fails has no warning.

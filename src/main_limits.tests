@@ -1,28 +1,10 @@
 // `build --limits`, and compliance.csv.
 import server/scenarios { CommandResult, read_file, run_command, write_file }
-import ./main { approved_csv, limits_header, refusal, tolerances_csv, with_tool }
+import ./february
+import ./main { Summary, approved_csv, limits_header, refusal, success, tolerances_csv, with_tool }
 
-// Ramadan starts on 8 February, and Solo lacks the 4th.
-const february_csv = """
-  town,date,subuh,maghrib
-  Bogor,2027-02-04,04:36,18:21
-  Bogor,2027-02-05,04:36,18:21
-  Bogor,2027-02-06,04:37,18:21
-  Bogor,2027-02-07,04:37,18:20
-  Bogor,2027-02-08,04:37,18:20
-  Bogor,2027-02-09,04:38,18:20
-  Bogor,2027-02-10,04:38,18:20
-  Bogor,2027-02-11,04:38,18:19
-  Bogor,2027-02-12,04:39,18:19
-  Depok,2027-02-04,04:37,18:20
-  Depok,2027-02-05,04:37,18:20
-  Depok,2027-02-06,04:38,18:20
-  Depok,2027-02-07,04:38,18:19
-  Depok,2027-02-08,04:38,18:19
-  Depok,2027-02-09,04:39,18:19
-  Depok,2027-02-10,04:39,18:19
-  Depok,2027-02-11,04:39,18:18
-  Depok,2027-02-12,04:40,18:18
+// Ramadan starts on 8 February.
+const february_csv = february.bogor_and_depok + """
   Solo,2027-02-05,04:19,18:06
   Solo,2027-02-06,04:19,18:05
   Solo,2027-02-07,04:20,18:04
@@ -45,17 +27,10 @@ fn build_february(limit_rows: Str, tolerances: Str = tolerances_csv) -> CommandR
   run_command("build february.csv -t tolerances.csv --limits limits.csv -o out --max-references 1")
 }
 
-fn february_summary(limit_count: Int, limited: Str) -> CommandResult {
-  CommandResult {
-    stdout: "Towns: 3\nReference tables: 1\nOffset ranges: 6\nExceptions: 1\n"
-      + "Times changed: 4 of 52\nLimits: {limit_count}\nLimited times changed: {limited}\n"
-      + "Period: 2027-02-04 to 2027-02-12\nMissing days: 1\nTowns with missing days: 1\n",
-  }
-}
-
 test "a limit keeps Ramadan's maghribs exact, and the other times may still move" with scenarios {
   with_tool(() => {
-    expect build_february(ramadan_row) == february_summary(1, "0 of 15")
+    expect build_february(ramadan_row)
+      == february.summary(ranges: 6, exceptions: 1, changed: "4 of 52", limits: (1, "0 of 15"))
     expect run_command("expand out/dataset.json --town Solo").stdout == """
       town,date,subuh,maghrib
       Solo,2027-02-05,04:19,18:06
@@ -73,7 +48,8 @@ test "a limit keeps Ramadan's maghribs exact, and the other times may still move
 
 test "where limits overlap, the least holds in each direction" with scenarios {
   with_tool(() => {
-    expect build_february(solo_rows, looser_csv) == february_summary(3, "4 of 16")
+    expect build_february(solo_rows, looser_csv)
+      == february.summary(ranges: 6, exceptions: 1, changed: "4 of 52", limits: (3, "4 of 16"))
     expect run_command("expand out/dataset.json --town Solo").stdout == """
       town,date,subuh,maghrib
       Solo,2027-02-05,04:19,18:06
@@ -101,11 +77,13 @@ test "the summary counts a repeated limit each time, and no blank row" with scen
       "time,earlier,later,town,from,to\r\nimsak,0,0,\"Banda Aceh\",*,\"*\"\r\n\r\n"
         + "subuh,0,0,*,2027-01-02,*\r\n,,,,,\r\nsubuh,0,0,*,2027-01-02,*\r\n",
     )
-    expect run_command("build tables.csv --limits limits.csv -o out") == CommandResult {
-      stdout: "Towns: 1\nReference tables: 1\nOffset ranges: 2\nExceptions: 0\n"
-        + "Times changed: 0 of 4\nLimits: 3\nLimited times changed: 0 of 3\n"
-        + "Period: 2027-01-01 to 2027-01-02\nMissing days: 0\nTowns with missing days: 0\n",
-    }
+    expect run_command("build tables.csv --limits limits.csv -o out") == success(Summary {
+      towns: 1,
+      ranges: 2,
+      changed: "0 of 4",
+      limits: (3, "0 of 3"),
+      period: "2027-01-01 to 2027-01-02",
+    })
   })
 }
 

@@ -1,7 +1,7 @@
 // How towns' names are told apart, and how they're written.
 import csv
 import server/scenarios { CommandResult, read_file, run_command, write_file }
-import ./main { approved_csv, refusal, with_tool }
+import ./main { Summary, approved_csv, refusal, success, with_tool }
 
 test "similar names are different towns, and a period of one day gives both dates" with scenarios {
   var source = "town,date,subuh,maghrib\n"
@@ -11,11 +11,12 @@ test "similar names are different towns, and a period of one day gives both date
 
   with_tool(() => {
     write_file("similar.csv", source)
-    expect run_command("build similar.csv -o out --max-references 1") == CommandResult {
-      stdout: "Towns: 6\nReference tables: 1\nOffset ranges: 12\nExceptions: 0\n"
-        + "Times changed: 0 of 12\nPeriod: 2027-01-01 to 2027-01-01\n"
-        + "Missing days: 0\nTowns with missing days: 0\n",
-    }
+    expect run_command("build similar.csv -o out --max-references 1") == success(Summary {
+      towns: 6,
+      ranges: 12,
+      changed: "0 of 12",
+      period: "2027-01-01 to 2027-01-01",
+    })
   })
 }
 
