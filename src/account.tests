@@ -1,6 +1,7 @@
 import csv
 import json
 import ./remodel { remodel }
+import ./timetable { table_of }
 import ./tolerance { Tolerance }
 import ./worlds { World, covers }
 
@@ -176,11 +177,7 @@ test "the summary counts each limited time once, and only if there are limits" (
 }
 
 test "an exception gives its reason, and a town's name can't run as a formula" {
-  approved = Approved {
-    kinds: ["subuh"],
-    tables: [Timetable { town: "=1+1", days: Map.of_pairs([(0, [301]), (1, [297]), (3, [305])]) }],
-  }
-
+  approved = Approved { kinds: ["subuh"], tables: [table_of("=1+1", [[301], [297], none, [305]])] }
   remodeled = json.decode<Dataset>(
     `{"kinds":["subuh"],"references":[{"town":"Solo","days":[[0,[300]],[1,[300]]]}],`
       + `"towns":[{"name":"=1+1","reference":0,"spans":[[0,1],[3,3]],`

@@ -1,8 +1,9 @@
+import ./timetable { table_of }
 import ./worlds { World, covers }
 
 // Returns how far Solo's one time may move on each of days 1 to 4.
 fn allowed(tolerance: Tolerance, limits: [Limit]) -> List<(Size, Size)> {
-  table = Timetable { town: "Solo", days: Map.of([1, 2, 3, 4], day => (Day(day), [300])) }
+  table = table_of("Solo", [none, [300], [300], [300], [300]])
   tighten(table, [tolerance], limits).map((_, today) => (today[0].earlier, today[0].later))
 }
 

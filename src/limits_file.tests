@@ -1,23 +1,23 @@
-import ./timetable { Timetable }
+import ./sheet { complaint }
+import ./timetable { Times, table_of }
 
 const header = "time,earlier,later,town,from,to\n"
 
 // Days count from 1970-01-01. No town has 4 January, and Énde also lacks 2 January.
 fn approved() -> Approved {
-  towns: List<(Text, List<Day>)> = [("Pare-Pare", [0, 1, 2, 4]), ("Énde", [0, 2, 4])]
-  tables =
-    towns.map(((town, days)) => Timetable { town, days: Map.of(days, day => (day, [260, 1090])) })
+  times: Times = [260, 1090]
+  tables = [
+    table_of("Pare-Pare", [times, times, times, none, times]),
+    table_of("Énde", [times, none, times, none, times]),
+  ]
 
   Approved { kinds: ["subuh", "maghrib"], tables }
 }
 
-fn complaint(text: Str) -> Text {
-  _ = read(text, approved()) catch e { return "{e.line}: {e.message}" }
-  "accepted"
-}
-
 // The row comes after a good one, so it's on line 3.
-fn complaint_about(row: Str) -> Text { complaint("{header}*,0,0,*,*,*\n{row}\n") }
+fn complaint_about(row: Str) -> Text {
+  complaint(() => read("{header}*,0,0,*,*,*\n{row}\n", approved()))
+}
 
 test "each row is a limit, in the file's order, even if it's repeated" {
   rows = "Maghrib,1,2,e\u{301}NDE,1970-01-02,1970-01-03\n*,0,0,*,*,*\n*,0,0,*,*,*\n"
@@ -35,9 +35,11 @@ test "limits may be laid out like any other sheet" {
 
 test "a wrong header, or a file with no rows, is refused" {
   wrong = each("time,earlier,later", "time,later,earlier,town,from,to", header.trim() + ",note")
-  expect complaint(wrong) == "1: the header must be time, earlier, later, town, from, to"
-  expect complaint("") == "1: the file is empty"
-  expect complaint(header + each("", ",,,,,\n")) == "1: there are no rows below the header"
+  expect complaint(() => read(wrong, approved()))
+    == "1: the header must be time, earlier, later, town, from, to"
+  expect complaint(() => read("", approved())) == "1: the file is empty"
+  expect complaint(() => read(header + each("", ",,,,,\n"), approved()))
+    == "1: there are no rows below the header"
 }
 
 test "a kind or a town that the tables don't have is refused" {

@@ -1,3 +1,4 @@
+import ./timetable { table_of }
 import ./tolerance { Window }
 import ./worlds { World, covers }
 
@@ -74,25 +75,21 @@ test "the grouping's estimate is never below what the fit needs" (world: World) 
   }
 }
 
-// Makes a month with one time a day, which drifts by `slope` minutes a day.
-fn drifting(town: Str, start: Minute, slope: Int) -> Timetable {
-  var days = Map<Day, Times>()
-  for day in 0..30 { days[day] = [start + day * slope] }
-  Timetable { town, days }
-}
-
 test "towns are grouped by how their times move, and not by how close they are" {
-  approved = Approved {
-    kinds: ["subuh"],
-    tables: [
-      drifting("North A", 300, 1),
-      drifting("North B", 400, 1),
-      drifting("North C", 350, 1),
-      drifting("South A", 300, -1),
-      drifting("South B", 400, -1),
-    ],
-  }
+  // Each town's one time has a start, and drifts by some minutes a day for a month.
+  drifts = [
+    ("North A", 300, 1),
+    ("North B", 400, 1),
+    ("North C", 350, 1),
+    ("South A", 300, -1),
+    ("South B", 400, -1),
+  ]
 
+  tables = drifts.map(((town, start, slope)) => {
+    table_of(town, List.filled_by(30, day => [start + day * slope]))
+  })
+
+  approved = Approved { kinds: ["subuh"], tables }
   remodeled = remodel(approved, [Tolerance {}], [], none, 5)
   expect remodeled.references.map(reference => reference.town) == ["North A", "South A"]
   expect remodeled.towns.map(town => town.reference) == [0, 0, 0, 1, 1]
@@ -115,16 +112,9 @@ test "a limit that covers everything is the same as a tighter tolerance" (world:
     == remodel(world.approved(), tighter, [], world.follow(), 2)
 }
 
-// Makes a table from day 0.
-fn table_of(town: Str, days: [Times]) -> Timetable {
-  var table = Timetable { town, days: Map() }
-  for day, times in days { table.days[day] = times }
-  table
-}
-
 // Returns Solo's entries from Bogor, whose times are always 300 and 400.
 fn solo_adjustments(
-  days: [Times],
+  days: [Times?],
   tolerances: [Tolerance],
   limits: [Limit],
   follow: Follow? = none,
@@ -134,7 +124,7 @@ fn solo_adjustments(
 }
 
 test "the fit sees the limits, and a range runs across a limit's edge" {
-  days: List<Times> = [[303, 400], [304, 400], [303, 400], [304, 400], [303, 400], [303, 400]]
+  days: List<Times?> = [[303, 400], [304, 400], [303, 400], [304, 400], [303, 400], [303, 400]]
   tolerances = [Tolerance { earlier: 1, later: 1 }, Tolerance {}]
   expect solo_adjustments(days, tolerances, [])[0]
     == Adjustment { offsets: [(0, 3)], exceptions: Map() }
@@ -144,7 +134,7 @@ test "the fit sees the limits, and a range runs across a limit's edge" {
 
 test "a time gets the minutes that its limited neighbor can't use, on just those days" {
   // On days 1 and 3, the first offset would take 4 of the 5 minutes between the two times.
-  days: List<Times> = [[304, 320], [300, 305], [304, 320], [300, 305], [304, 320]]
+  days: List<Times?> = [[304, 320], [300, 305], [304, 320], [300, 305], [304, 320]]
   tolerances = [Tolerance { later: 4 }, Tolerance { earlier: 4 }]
   limit = Limit { kind: 1, most: Tolerance {}, town: "Solo", last: 1 }
   expect solo_adjustments(days, tolerances, [])[0].exceptions.keys() == [1, 3]
@@ -165,7 +155,7 @@ const first_follows = Follow { follower: 0, leader: 1 }
 
 test "a follower's odd day takes a range if the pair moves, and else an exception" {
   // The leader moves on days 2 and 3, and the gap is wider on days 2 and 4.
-  days: List<Times> = [[301, 401], [301, 401], [295, 400], [300, 400], [296, 401], [301, 401]]
+  days: List<Times?> = [[301, 401], [301, 401], [295, 400], [300, 400], [296, 401], [301, 401]]
   tolerances = [Tolerance { later: 1 }, Tolerance { later: 1 }]
   expect solo_adjustments(days, tolerances, [], first_follows) == [
     Adjustment { offsets: [(0, 1), (2, -4), (3, 1)], exceptions: Map.of_pairs([(4, 296)]) },
@@ -174,7 +164,7 @@ test "a follower's odd day takes a range if the pair moves, and else an exceptio
 }
 
 test "a limit on the follower alone holds its leader back" {
-  days: List<Times> = [[301, 401], [300, 400], [301, 401], [300, 400], [301, 401]]
+  days: List<Times?> = [[301, 401], [300, 400], [301, 401], [300, 400], [301, 401]]
   tolerances = [Tolerance { later: 1 }, Tolerance { later: 1 }]
   limit = Limit { kind: 0, most: Tolerance {}, first: 3, last: 3 }
   expect solo_adjustments(days, tolerances, [limit], first_follows) == [

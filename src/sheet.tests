@@ -1,3 +1,9 @@
+// Returns the line and the message of the mistake that `reading` finds, or else "accepted".
+pub fn complaint<T>(reading: fn() -> T fails Mistake) -> Text {
+  _ = reading() catch e { return "{e.line}: {e.message}" }
+  "accepted"
+}
+
 fn all_rows(text: Str) -> List<Text> {
   var file = open(text)
   var rows: List<Text> = [file.header.cells.join("/")]

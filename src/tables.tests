@@ -1,4 +1,4 @@
-import ./sheet { Mistake }
+import ./sheet { Mistake, complaint }
 
 const header = "town,date,subuh,isya\n"
 
@@ -6,11 +6,6 @@ fn read_files(files: [Text]) -> Approved {
   var collector = Collector.new()
   for file in files { collector.add_file(file) }
   collector.finish()
-}
-
-fn complaint(files: [Text]) -> Text {
-  _ = read_files(files) catch e { return "{e.line}: {e.message}" }
-  "accepted"
 }
 
 test "rows from several files are sorted by town and date" {
@@ -42,7 +37,7 @@ test "a blank line or a tab after each comma doesn't hide the separator" {
     "town,\tdate,\tsubuh\nSolo,\t2027-01-01,\t04:01\n",
   )
 
-  expect complaint([text]) == "accepted"
+  expect complaint(() => read_files([text])) == "accepted"
 }
 
 test "towns are sorted by their bytes" {
@@ -52,8 +47,9 @@ test "towns are sorted by their bytes" {
 }
 
 test "spaces around a name aren't another spelling of it" {
-  expect complaint([header + "Solo,2027-01-01,04:01,19:10\n\u{a0}Solo ,2027-01-02,04:01,19:10"])
-    == "accepted"
+  expect complaint(() => read_files([
+    header + "Solo,2027-01-01,04:01,19:10\n\u{a0}Solo ,2027-01-02,04:01,19:10",
+  ])) == "accepted"
 }
 
 test "the names of times may differ only in a space or a hyphen" {
@@ -62,19 +58,22 @@ test "the names of times may differ only in a space or a hyphen" {
 }
 
 test "two times may be the same minute" {
-  expect complaint([header + "Solo,2027-01-01,04:01,04:01"]) == "accepted"
+  expect complaint(() => read_files([header + "Solo,2027-01-01,04:01,04:01"])) == "accepted"
 }
 
 test "a bad header is refused" {
   wrong = "1: the header must be town, date and then the name of each time"
-  expect complaint([""]) == "1: the file is empty"
-  expect complaint([header]) == "1: there are no rows below the header"
-  expect complaint(["town,date\n"]) == wrong
-  expect complaint(["date,town,subuh\n"]) == wrong
-  expect complaint(["town,date,subuh,\n"]) == "1: a column has no name"
-  expect complaint(["town,date,subuh,Subuh\n"]) == "1: two columns are named subuh"
-  expect complaint([header + "Solo,2027-01-01,04:01,19:10", "town,date,isya,subuh\n"])
-    == "1: the times must be those of the first file: subuh, isya"
+  expect complaint(() => read_files([""])) == "1: the file is empty"
+  expect complaint(() => read_files([header])) == "1: there are no rows below the header"
+  expect complaint(() => read_files(["town,date\n"])) == wrong
+  expect complaint(() => read_files(["date,town,subuh\n"])) == wrong
+  expect complaint(() => read_files(["town,date,subuh,\n"])) == "1: a column has no name"
+  expect complaint(() => read_files(["town,date,subuh,Subuh\n"]))
+    == "1: two columns are named subuh"
+  expect complaint(() => read_files([
+    header + "Solo,2027-01-01,04:01,19:10",
+    "town,date,isya,subuh\n",
+  ])) == "1: the times must be those of the first file: subuh, isya"
 }
 
 table BadRow   | row: Str                          | message: Str {
@@ -91,12 +90,14 @@ table BadRow   | row: Str                          | message: Str {
 
 test "a bad row is refused, with its line" {
   bad = each(BadRow.all)
-  expect complaint([header + "Solo,2027-01-01,04:01,19:10\n" + bad.row]) == "3: {bad.message}"
+  expect complaint(() => read_files([header + "Solo,2027-01-01,04:01,19:10\n" + bad.row]))
+    == "3: {bad.message}"
 }
 
 test "ditto marks don't join two rows into one" {
   rows = ["Solo,2027-01-01,04:01,19:10", `",2027-01-02,04:01,19:10`, `",2027-01-03,04:02,19:11`]
-  expect complaint([header + rows.join("\n")]) == "3: a quote isn't closed on this line"
+  expect complaint(() => read_files([header + rows.join("\n")]))
+    == "3: a quote isn't closed on this line"
 }
 
 test "wherever two quotes are typed, every line is read as a day or the file is refused" {

@@ -1,3 +1,5 @@
+import ./sheet { complaint }
+
 const kinds: List<Text> = ["subuh", "terbit", "maghrib"]
 const header = "time,earlier,later\n"
 
@@ -7,11 +9,6 @@ fn windows(times: Times, minutes: [(Size, Size)], follow: Follow? = none) -> Lis
     allowed = window(times, tolerances, follow, kind)
     (Int(allowed.earliest), Int(allowed.latest))
   })
-}
-
-fn complaint(text: Str) -> Text {
-  _ = read(text, kinds) catch e { return "{e.line}: {e.message}" }
-  "accepted"
 }
 
 test "times that are far apart get their whole tolerance" {
@@ -67,12 +64,13 @@ test "tolerances are matched by name, and a time that isn't listed may not move"
 }
 
 test "an unclear tolerance is refused" {
-  expect complaint("time,later,earlier\n") == "1: the header must be time, earlier, later"
-  expect complaint(header + "fajr,0,2")
+  expect complaint(() => read("time,later,earlier\n", kinds))
+    == "1: the header must be time, earlier, later"
+  expect complaint(() => read(header + "fajr,0,2", kinds))
     == `2: "fajr" isn't one of the tables' times: subuh, terbit, maghrib`
-  expect complaint(header + "subuh,0,2\nSubuh,0,1") == "3: subuh is listed twice"
+  expect complaint(() => read(header + "subuh,0,2\nSubuh,0,1", kinds)) == "3: subuh is listed twice"
 
   bad = each("", "-1", "+1", "1.5", "18446744073709551615")
-  expect complaint(header + "subuh,{bad},2")
+  expect complaint(() => read(header + "subuh,{bad},2", kinds))
     == "2: \"{bad}\" isn't a number of minutes such as 0 or 2"
 }
