@@ -72,6 +72,28 @@ def shown_rows(folder):
     return rows
 
 
+def checked_moves(approved, shown, tolerances):
+    """Checks each day's order and tolerances, and yields its place and the shift of each kind."""
+    assert shown.keys() == approved.keys()
+    for place, day in shown.items():
+        assert day == sorted(set(day)), place
+        moves = {kind: now - was for kind, was, now in zip(KINDS, approved[place], day)}
+        for kind, (earlier, later) in tolerances.items():
+            assert -earlier <= moves[kind] <= later, (place, kind)
+        yield place, moves
+
+
+def check_changes(folder, approved, shown):
+    expected = []
+    for (town, date), moves in checked_moves(approved, shown, TOLERANCES):
+        for kind, was, now in zip(KINDS, approved[town, date], shown[town, date]):
+            if now != was:
+                shift = [str(abs(moves[kind])), "earlier" if now < was else "later"]
+                expected.append([town, str(date), kind, clock(was), clock(now), *shift])
+
+    assert rows_below_header(folder, "changes.csv") == expected
+
+
 def check_exceptions(folder, approved):
     places = sorted(
         (town["name"], EPOCH + datetime.timedelta(day), kind, minute)
@@ -131,17 +153,12 @@ def limit_rows():
 
 
 def check_limits(folder, approved, limits, summary):
-    shown = shown_rows(folder)
-    assert shown.keys() == approved.keys()
     by_town = collections.defaultdict(list)
     for at, limit in enumerate(limits):
         by_town[limit[3]].append((at, limit))
 
     shifts, limited = [[] for _ in limits], {}
-    for (town, date), day in shown.items():
-        assert day == sorted(set(day)), (town, date)
-        moves = {kind: now - was for kind, was, now in zip(KINDS, approved[town, date], day)}
-        assert all(-a <= moves[kind] <= b for kind, (a, b) in TOLERANCES.items()), (town, date)
+    for (town, date), moves in checked_moves(approved, shown_rows(folder), TOLERANCES):
         today = str(date)
         for at, (time, earlier, later, _, first, last) in by_town["*"] + by_town[town]:
             if (first == "*" or first <= today) and (last == "*" or today <= last):
@@ -175,12 +192,8 @@ def check_follow(approved, follower, leader):
     summary = run("build", "tables.csv", "-t", "pair.csv", "--follow", pair, "-o", folder)
     print(summary)
     shown = shown_rows(folder)
-    assert shown.keys() == approved.keys()
     shifts = set()
-    for place, day in shown.items():
-        assert day == sorted(set(day)), place
-        moves = {kind: now - was for kind, was, now in zip(KINDS, approved[place], day)}
-        assert all(-a <= moves[kind] <= b for kind, (a, b) in tolerances.items()), place
+    for place, moves in checked_moves(approved, shown, tolerances):
         assert moves[follower] == moves[leader], place
         shifts.add(moves[leader])
 
@@ -202,20 +215,7 @@ assert len(pathlib.Path("exact/changes.csv").read_text().splitlines()) == 1
 summary = run("build", "tables.csv", "-t", "tolerances.csv", "-o", "compact")
 print(summary)
 shown = shown_rows("compact")
-assert shown.keys() == approved.keys()
-with open("compact/changes.csv", newline="") as file:
-    account = csv.reader(file)
-    next(account)
-    for (town, date), day in shown.items():
-        assert day == sorted(set(day)), (town, date)
-        for kind, was, now in zip(KINDS, approved[town, date], day):
-            earlier, later = TOLERANCES[kind]
-            assert -earlier <= now - was <= later, (town, date, kind)
-            if now != was:
-                shift = [str(abs(now - was)), "earlier" if now < was else "later"]
-                assert next(account) == [town, str(date), kind, clock(was), clock(now), *shift]
-    assert next(account, None) is None
-
+check_changes("compact", approved, shown)
 check_exceptions("compact", approved)
 check_towns("compact", approved, shown, summary)
 assert run("expand", "compact/dataset.json") == to_csv(shown)
