@@ -23,3 +23,19 @@ test "expand prints nothing if a later town is damaged, unless it's left out" wi
     expect run_command("expand bad.json --town bogor").stdout.lines() == approved_csv.lines()[..6]
   })
 }
+
+test "expand prints nothing if an edit has put a day's times out of order" with scenarios {
+  edited = `{"kinds":["subuh","maghrib"],"references":[{"town":"Bogor",`
+    + `"days":[[20819,[258,1093]],[20820,[259,1093]]]}],`
+    + `"towns":[`
+    + `{"name":"Bogor","reference":0,"spans":[[20819,20820]],"adjustments":[`
+    + `{"offsets":[[20819,0]],"exceptions":[]},{"offsets":[[20819,0]],"exceptions":[]}]},`
+    + `{"name":"Solo","reference":0,"spans":[[20819,20820]],"adjustments":[`
+    + `{"offsets":[[20819,-17]],"exceptions":[]},`
+    + `{"offsets":[[20819,-15]],"exceptions":[[20820,109]]}]}]}`
+  with_tool(() => {
+    write_file("dataset.json", edited)
+    expect run_command("expand dataset.json")
+      == refusal(1, "dataset.json is damaged: Solo has times out of order on 2027-01-02")
+  })
+}
