@@ -12,7 +12,7 @@ import ./rules {
   fills_no_day, has_exact_exceptions, keeps_every_rule, keeps_gap, keeps_limits, keeps_order,
   keeps_tolerances,
 }
-import ./timetable { Approved, Day, Minute, Times, Timetable }
+import ./timetable { Approved, Day, Minute, Timetable }
 import ./tolerance { Tolerance, window }
 
 pub fn remodel(
@@ -59,201 +59,146 @@ fn remodel_town(
   claim has_exact_exceptions(table, result)
   claim if table.days.keys().is_sorted() { result.has_offsets_by_date() }
 
-  daily = tighten(table, tolerances, limits)
-  offsets = propose_offsets(table, daily, follow, references[reference], tolerances.size)
+  fitting = Fitting {
+    table,
+    reference: references[reference],
+    kind_count: tolerances.size,
+    daily: tighten(table, tolerances, limits),
+    follow,
+  }
+
+  offsets_by_kind = fitting.propose_offsets()
   var adjustments = List<Adjustment>()
   for kind in 0..tolerances.size {
     invariant adjustments.size == kind
     invariant every done in 0..kind {
-      stays_in_windows(table, daily, follow, references[reference], done, adjustments[done])
-        and moves_as_agreed(
-          table,
-          daily,
-          follow,
-          references[reference],
-          done,
-          offsets,
-          adjustments[done],
-        )
+      fitting.stays_in_windows(done, adjustments[done])
+        and fitting.moves_as_agreed(offsets_by_kind, done, adjustments[done])
     }
 
-    adjustments.push(with_exceptions(table, daily, follow, references[reference], kind, offsets))
+    adjustments.push(fitting.with_exceptions(offsets_by_kind, kind))
   }
 
   Town { name: table.town, reference, spans: spans_of(table.days.keys()), adjustments }
 }
 
-// Returns each kind's offsets. A follower's are fitted last, to the times that its leader's give.
-fn propose_offsets(
-  table: Timetable,
+// One town's table, beside the reference that it's being fitted to. `daily` has the publisher's
+// tolerances as the limits tighten them on each of the town's days.
+type Fitting {
+  table: read Timetable,
+  reference: read Timetable,
+  kind_count: Size,
   daily: DailyTolerances,
   follow: Follow?,
-  reference: Timetable,
-  kind_count: Size,
-) -> List<List<Offset>> {
-  claim result.size == kind_count
-  claim if table.days.keys().is_sorted() { result.all(offsets => dataset.are_by_date(offsets)) }
-
-  var offsets = List.filled_by(kind_count, kind => {
-    if kind == follow?.follower { return List<Offset>() }
-    fit_offsets(targets(table, daily, follow, reference, kind))
-  })
-
-  if follow is some(pair) {
-    wanted = follower_targets(table, daily, pair, reference, offsets[pair.leader])
-    offsets[pair.follower] = fit_offsets(wanted)
+}
+  claim is_among(@follow, @kind_count)
+  claim every day, times in @table.days {
+    times.size == @kind_count and @daily.get(day) is some(today) and today.size == @kind_count
   }
 
-  offsets
+// Returns each kind's offsets. A follower's are fitted last, to the times that its leader's give.
+fn Fitting.propose_offsets(self) -> List<List<Offset>> {
+  claim result.size == @kind_count
+  claim if @table.days.keys().is_sorted() { result.all(offsets => dataset.are_by_date(offsets)) }
+
+  var offsets_by_kind = List.filled_by(@kind_count, kind => {
+    if kind == @follow?.follower { return List<Offset>() }
+    fit_offsets(@targets(kind))
+  })
+
+  if @follow is some(pair) {
+    wanted = @follower_targets(pair, offsets_by_kind[pair.leader])
+    offsets_by_kind[pair.follower] = fit_offsets(wanted)
+  }
+
+  offsets_by_kind
 }
 
 // Returns a target for each day that both tables have.
-fn targets(
-  table: Timetable,
-  daily: DailyTolerances,
-  follow: Follow?,
-  reference: Timetable,
-  kind: Size,
-) -> List<Target> {
-  claim if table.days.keys().is_sorted() { fit.are_in_order(result) }
+fn Fitting.targets(self, kind: Size) -> List<Target> {
+  claim if @table.days.keys().is_sorted() { fit.are_in_order(result) }
 
-  table.days.keys().filter(day => reference.days.has(day)).map(day => {
-    times = table.days[day]
-    base = reference.days[day][kind]
-    allowed = window(times, daily[day], follow, kind)
-    Target {
-      day,
-      low: allowed.earliest - base,
-      exact: times[kind] - base,
-      high: allowed.latest - base,
+  var targets = List<Target>()
+  for day, times in @table.days {
+    invariant if @table.days.keys().is_sorted() {
+      fit.are_in_order(targets) and every target in targets {
+        every later, _ in _rest { target.day < later }
+      }
     }
-  })
+
+    bases = @reference.days.get(day) else continue
+    allowed = window(times, @daily[day], @follow, kind)
+    targets.push(Target {
+      day,
+      low: allowed.earliest - bases[kind],
+      exact: times[kind] - bases[kind],
+      high: allowed.latest - bases[kind],
+    })
+  }
+
+  targets
 }
 
 // Just one offset suits each day. An exception is the approved time, so it will do only on a day
 // when the leader doesn't move.
-fn follower_targets(
-  table: Timetable,
-  daily: DailyTolerances,
-  follow: Follow,
-  reference: Timetable,
-  leader_offsets: [Offset],
-) -> List<Target> {
-  claim if table.days.keys().is_sorted() { fit.are_in_order(result) }
+fn Fitting.follower_targets(self, pair: Follow, leader_offsets: [Offset]) -> List<Target> {
+  claim if @table.days.keys().is_sorted() { fit.are_in_order(result) }
 
-  targets(table, daily, follow, reference, follow.follower).map(own => {
-    day = own.day
-    shift = allowed_shift(
-      table.days[day],
-      daily[day],
-      follow,
-      reference,
-      leader_offsets,
-      day,
-      follow.leader,
-    ) else 0
+  @targets(pair.follower).map(own => {
+    shift = @allowed_shift(leader_offsets, own.day, pair.leader) else 0
     exact = own.exact + shift
-    Target { day, low: exact, exact, high: exact, is_required: shift != 0 }
+    Target { day: own.day, low: exact, exact, high: exact, is_required: shift != 0 }
   })
 }
 
-// Returns the minutes by which the offsets move a time, or none if they miss its window.
-fn allowed_shift(
-  times: Times,
-  tolerances: [Tolerance],
-  follow: Follow?,
-  reference: Timetable,
-  offsets: [Offset],
-  day: Day,
-  kind: Size,
-) -> Int? {
-  proposed = try offset_time(reference, offsets, day, kind)
-  if window(times, tolerances, follow, kind).has(proposed) { proposed - times[kind] } else { none }
+// Returns the minutes by which a kind's offsets move its time, or none if they miss its window.
+fn Fitting.allowed_shift(self, offsets: [Offset], day: Day, kind: Size) -> Int? {
+  proposed = try offset_time(@reference, offsets, day, kind)
+  times = @table.days[day]
+  allowed = window(times, @daily[day], @follow, kind)
+  if allowed.has(proposed) { proposed - times[kind] } else { none }
 }
 
-// Returns none as well if the time would move without its partner. This takes every kind's offsets.
-fn agreed_shift(
-  times: Times,
-  tolerances: [Tolerance],
-  follow: Follow?,
-  reference: Timetable,
-  offsets: [List<Offset>],
-  day: Day,
-  kind: Size,
-) -> Int? {
-  shift = try allowed_shift(times, tolerances, follow, reference, offsets[kind], day, kind)
-  other = partner_of(follow, kind) else return shift
-  other_shift = allowed_shift(times, tolerances, follow, reference, offsets[other], day, other)
+// Returns none as well if the time would move without its partner.
+fn Fitting.agreed_shift(self, offsets_by_kind: [List<Offset>], day: Day, kind: Size) -> Int? {
+  shift = try @allowed_shift(offsets_by_kind[kind], day, kind)
+  other = partner_of(@follow, kind) else return shift
+  other_shift = @allowed_shift(offsets_by_kind[other], day, other)
   if shift == 0 or shift == other_shift { shift } else { none }
 }
 
-fn with_exceptions(
-  table: Timetable,
-  daily: DailyTolerances,
-  follow: Follow?,
-  reference: Timetable,
-  kind: Size,
-  offsets: [List<Offset>],
-) -> Adjustment {
-  proved require every day, times in table.days {
-    daily.get(day) is some(tolerances)
-      and kind < tolerances.size
-      and times.size == tolerances.size
-      and is_among(follow, times.size)
-  }
-
-  proved require every _, times in table.days { times.size == offsets.size }
-  claim result.offsets == offsets[kind]
-  claim stays_in_windows(table, daily, follow, reference, kind, result)
-  claim moves_as_agreed(table, daily, follow, reference, kind, offsets, result)
+fn Fitting.with_exceptions(self, offsets_by_kind: [List<Offset>], kind: Size) -> Adjustment {
+  proved require kind < @kind_count and offsets_by_kind.size == @kind_count
+  claim result.offsets == offsets_by_kind[kind]
+  claim @stays_in_windows(kind, result)
+  claim @moves_as_agreed(offsets_by_kind, kind, result)
   claim every day, minute in result.exceptions {
-    table.days.get(day) is some(times) and times.get(kind) == minute
+    @table.days.get(day) is some(times) and times.get(kind) == minute
   }
 
   var exceptions = Map<Day, Minute>()
-  for day, times in table.days {
-    shift = agreed_shift(times, daily[day], follow, reference, offsets, day, kind)
-    if shift is none { exceptions[day] = times[kind] }
+  for day, times in @table.days {
+    if @agreed_shift(offsets_by_kind, day, kind) is none { exceptions[day] = times[kind] }
   }
 
-  Adjustment { offsets: offsets[kind], exceptions }
+  Adjustment { offsets: offsets_by_kind[kind], exceptions }
 }
 
-spec fn stays_in_windows(
-  table: Timetable,
-  daily: DailyTolerances,
-  follow: Follow?,
-  reference: Timetable,
-  kind: Size,
-  adjustment: Adjustment,
-) -> Bool {
-  every day, times in table.days {
-    kind < times.size
-      and daily.get(day) is some(tolerances)
-      and times.size == tolerances.size
-      and is_among(follow, times.size)
-      and adjustment.time_on(reference, day, kind) is some(shown)
-      and window(times, tolerances, follow, kind).has(shown)
+spec fn Fitting.stays_in_windows(self, kind: Size, adjustment: Adjustment) -> Bool {
+  kind < @kind_count and every day, times in @table.days {
+    adjustment.time_on(@reference, day, kind) is some(shown)
+      and window(times, @daily[day], @follow, kind).has(shown)
   }
 }
 
-spec fn moves_as_agreed(
-  table: Timetable,
-  daily: DailyTolerances,
-  follow: Follow?,
-  reference: Timetable,
+spec fn Fitting.moves_as_agreed(
+  self,
+  offsets_by_kind: [List<Offset>],
   kind: Size,
-  offsets: [List<Offset>],
   adjustment: Adjustment,
 ) -> Bool {
-  every day, times in table.days {
-    kind < times.size
-      and daily.get(day) is some(tolerances)
-      and times.size == tolerances.size
-      and times.size == offsets.size
-      and is_among(follow, times.size)
-      and adjustment.time_on(reference, day, kind) is some(shown)
-      and shown - times[kind]
-        == (agreed_shift(times, tolerances, follow, reference, offsets, day, kind) else 0)
+  kind < @kind_count and offsets_by_kind.size == @kind_count and every day, times in @table.days {
+    adjustment.time_on(@reference, day, kind) is some(shown)
+      and shown - times[kind] == (@agreed_shift(offsets_by_kind, day, kind) else 0)
   }
 }

@@ -1,4 +1,4 @@
-import ./timetable { table_of }
+import ./timetable { Times, table_of }
 import ./tolerance { Window }
 import ./worlds { World, covers }
 
