@@ -1,6 +1,7 @@
 // One kind of time may follow another, as imsak does subuh. Both are then shifted by the same
 // minutes, so they're shown as far apart as they were approved.
 import unicode
+import ./names { find_kind }
 import ./sheet { key_of }
 
 pub data Follow { follower: Size, leader: Size } where follower != leader
@@ -30,11 +31,10 @@ pub fn read(names: FollowNames, kinds: [Text]) -> Follow {
   claim if succeeds { is_read_from(result, names, kinds) }
 
   (first, some(second)) = names.cut(',') else panic("there are two names")
-  Follow { follower: find_kind(first, kinds), leader: find_kind(second, kinds) }
-}
-
-fn find_kind(name: Str, kinds: [Text]) -> Size {
-  kinds.find(unicode.name_key(name)) else fail UnknownKind { name }
+  Follow {
+    follower: find_kind(first, kinds) else fail UnknownKind { name: first },
+    leader: find_kind(second, kinds) else fail UnknownKind { name: second },
+  }
 }
 
 // The name before the comma is the follower's, and the one after it is the leader's.

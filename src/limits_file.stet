@@ -5,7 +5,7 @@ import ./limits { Limit }
 import ./names { quoted }
 import ./sheet { Cells, Row, cells_of, key_of, rows_in }
 import ./timetable { Approved, Day, day_in }
-import ./tolerance { Tolerance, read_kind, read_minutes }
+import ./tolerance { Tolerance }
 
 pub const columns: List<Text> = ["time", "earlier", "later", "town", "from", "to"]
 
@@ -50,8 +50,8 @@ fn read_row(row: Row, kinds: [Text], towns: Map<Text, Text>) -> Limit {
     fail row.mistake("the \"{columns[blank]}\" cell is blank")
   }
 
-  kind = if row.cells[0] == "*" { none } else { read_kind(row, kinds) }
-  most = Tolerance { earlier: read_minutes(row, 1), later: read_minutes(row, 2) }
+  kind = if row.cells[0] == "*" { none } else { row.read_kind(0, kinds) }
+  most = Tolerance { earlier: row.read_minutes(1), later: row.read_minutes(2) }
   town = read_town(row, towns)
   (first, last) = (read_day(row, 4), read_day(row, 5))
   if (first, last) is (some(start), some(end)) and start > end {

@@ -16,13 +16,14 @@ import ./follow { Follow, FollowNames }
 import ./grouping { ReferenceLimit }
 import ./limits { Limit }
 import ./limits_file
-import ./names { quoted, town_key }
+import ./names { quoted, town_key, unknown_kind }
 import ./remodel { remodel }
 import ./rules { keeps_every_rule }
 import ./sheet
 import ./tables
 import ./timetable { Approved }
 import ./tolerance { Tolerance }
+import ./tolerances_file
 
 // Remodels prayer timetables as a few reference tables, with offsets and exceptions for each town.
 type Command =
@@ -102,13 +103,13 @@ fn read_tolerances(given: cli.File?, kinds: [Text]) -> List<Tolerance> {
 
   claim if succeeds and given is some(file) {
     any read_text(named) returned text {
-      named == file and tolerance.are_read_from(result, text, kinds)
+      named == file and tolerances_file.are_read_from(result, text, kinds)
     }
   }
 
   file = given else return kinds.map(_ => Tolerance {})
   text = read_text(file)
-  tolerance.read(text, kinds) catch e { fail bad_file(file, e) }
+  tolerances_file.read(text, kinds) catch e { fail bad_file(file, e) }
 }
 
 // There are no limits only if no file is given.
@@ -133,9 +134,7 @@ fn read_follow(given: FollowNames?, kinds: [Text]) -> Follow? {
 
   names = try given
   follow.read(names, kinds) catch e {
-    fail Failure.bad_input(
-      "--follow: {quoted(e.name)} isn't one of the tables' times: {kinds.join(", ")}"
-    )
+    fail Failure.bad_input("--follow: {unknown_kind(quoted(e.name), kinds)}")
   }
 }
 

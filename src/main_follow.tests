@@ -196,6 +196,19 @@ test "a time that the tables lack can't follow or lead, and nothing is written" 
   })
 }
 
+test "--follow shows an invisible character by its code, and a file's kind is shown as it is"
+    with scenarios {
+  problem = "isn't one of the tables' times: subuh, maghrib"
+  with_tool(() => {
+    expect run_command("build tables.csv --follow su\u{200b}buh,fajr -o out")
+      == refusal(1, "--follow: \"su<U+200B>buh\" {problem}")
+
+    write_file("tolerances.csv", "time,earlier,later\nsu\u{200b}buh,0,1\n")
+    expect run_command("build tables.csv -t tolerances.csv -o out")
+      == refusal(1, "tolerances.csv:2: \"su\u{200b}buh\" {problem}")
+  })
+}
+
 test "anything but two different names is a wrong option, and nothing is written" with scenarios {
   names = each(
     "",

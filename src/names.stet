@@ -1,4 +1,4 @@
-// How towns' names are told apart, and how a message shows them.
+// How the names of towns and of kinds of time are told apart, and how a message shows them.
 import unicode
 
 // Two names have the same key if their letters, accents and digits are the same, whatever their
@@ -15,6 +15,14 @@ pub fn town_key(name: Str) -> Text {
 }
 
 pub fn has_letter_or_digit(name: Str) -> Bool { name.chars.any(c => is_letter_or_digit(c)) }
+
+// Returns the position of a kind of time, whatever its case and however an accent was typed.
+pub fn find_kind(name: Str, kinds: [Text]) -> Size? { kinds.find(unicode.name_key(name)) }
+
+// Returns the message for a name that `find_kind` didn't find.
+pub fn unknown_kind(quoted_name: Str, kinds: [Text]) -> Text {
+  "{quoted_name} isn't one of the tables' times: {kinds.join(", ")}"
+}
 
 // Returns the name in quotes, with the code of each character that can't be told by sight.
 pub fn quoted(name: Str) -> Text {

@@ -1,7 +1,7 @@
 // What the input files share: all are CSV with a header, often from a spreadsheet.
 import csv
 import unicode
-import ./names { quoted }
+import ./names { find_kind, quoted, unknown_kind }
 
 // A mistake in an input file.
 pub data Mistake { line: Int, message: Text }
@@ -10,6 +10,18 @@ pub data Mistake { line: Int, message: Text }
 pub data Row { line: Int, cells: List<Text> }
 
 pub fn Row.mistake(self, message: Str) -> Mistake { Mistake { line: @line, message } }
+
+// Returns the position of the kind of time that's named in a cell.
+pub fn Row.read_kind(self, column: Size, kinds: [Text]) -> Size {
+  cell = @cells[column]
+  find_kind(cell, kinds) else fail @mistake(unknown_kind("\"{cell}\"", kinds))
+}
+
+pub fn Row.read_minutes(self, column: Size) -> Size {
+  cell = @cells[column]
+  if cell.parse_digits(10) is some(number) and Size.of(number) is some(minutes) { return minutes }
+  fail @mistake("\"{cell}\" isn't a number of minutes such as 0 or 2")
+}
 
 // Every row that this gives has as many cells as the header.
 pub type Sheet { pub readonly header: Row, reader: csv.Reader, lines: List<Str> }

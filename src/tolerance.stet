@@ -1,8 +1,8 @@
-// How far each time may move. The publisher's limits and the day's order are both settled here, as
-// one window for each time, so the rest of the program can treat each kind of time by itself.
-import unicode
+// Works out the window that each of a day's times may be shown in. It takes that day's tolerances,
+// which limits.stet has already tightened, and narrows them so that the times keep their order and
+// their date. The two times that `--follow` names also have to move together, which is left to
+// remodel.stet.
 import ./follow { Follow, is_among, partner_of }
-import ./sheet { Cells, Row, cells_of, key_of, rows_in }
 import ./timetable { Minute, Times, last_minute }
 
 // The most minutes by which a kind of time may move each way. Zero forbids that direction.
@@ -98,69 +98,4 @@ pub fn is_wasted(tolerances: [Tolerance], pair: Follow) -> Bool {
 
 fn tighter(one: Tolerance, other: Tolerance) -> Tolerance {
   Tolerance { earlier: min(one.earlier, other.earlier), later: min(one.later, other.later) }
-}
-
-// Returns a tolerance for each kind. A kind that the file leaves out may not move.
-pub fn read(text: Str, kinds: [Text]) -> List<Tolerance> {
-  claim if succeeds { are_read_from(result, text, kinds) }
-
-  var file = sheet.open(text)
-  if file.header.cells.map(cell => unicode.name_key(cell)) is not ["time", "earlier", "later"] {
-    fail file.header.mistake("the header must be time, earlier, later")
-  }
-
-  var stated = Map<Text, Tolerance>()
-  spec var done = List<Cells>()
-  spec header = file.header
-  while file.next() is some(row) {
-    invariant file.header == header
-    invariant rows_in(text) == [cells_of(header.cells)] + done + file.remaining()
-    invariant every cells in done {
-      any name, tolerance in stated { kinds.has(name) and states(cells, name, tolerance) }
-    }
-
-    invariant every name, tolerance in stated {
-      any cells in done { states(cells, name, tolerance) }
-    }
-
-    name = kinds[read_kind(row, kinds)]
-    if stated.has(name) { fail row.mistake("{name} is listed twice") }
-    stated[name] = Tolerance { earlier: read_minutes(row, 1), later: read_minutes(row, 2) }
-    prove states(cells_of(row.cells), name, stated[name])
-    spec done = done + [cells_of(row.cells)]
-  }
-
-  kinds.map(name => stated.get(name) else Tolerance {})
-}
-
-// Returns the position of the kind that's named in the row's first cell.
-pub fn read_kind(row: Row, kinds: [Text]) -> Size {
-  kinds.find(unicode.name_key(row.cells[0]))
-    else fail row.mistake("\"{row.cells[0]}\" isn't one of the tables' times: {kinds.join(", ")}")
-}
-
-pub fn read_minutes(row: Row, column: Size) -> Size {
-  cell = row.cells[column]
-  if cell.parse_digits(10) is some(number) and Size.of(number) is some(minutes) { return minutes }
-  fail row.mistake("\"{cell}\" isn't a number of minutes such as 0 or 2")
-}
-
-// Each row below the header gives its own kind's tolerance, and a kind with no row may not move.
-pub spec fn are_read_from(tolerances: [Tolerance], text: Str, kinds: [Text]) -> Bool {
-  rows = rows_in(text)
-  rows.size > 0
-    and rows[0].map(cell => key_of(cell)) == ["time", "earlier", "later"]
-    and tolerances.size == kinds.size
-    and rows[1..].all(row => any at, name in kinds { states(row, name, tolerances[at]) })
-    and every at, name in kinds {
-      tolerances[at] == Tolerance { earlier: 0, later: 0 }
-        or rows[1..].any(row => states(row, name, tolerances[at]))
-    }
-}
-
-spec fn states(row: Cells, name: Str, tolerance: Tolerance) -> Bool {
-  row.size == 3
-    and key_of(row[0]) == name
-    and value_of_digits(row[1], 10) == tolerance.earlier
-    and value_of_digits(row[2], 10) == tolerance.later
 }
