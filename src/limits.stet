@@ -1,6 +1,6 @@
 // The publisher's limits, which tighten the tolerances for some kinds of time, towns and dates.
 import ./timetable { Day, Timetable }
-import ./tolerance { Tolerance }
+import ./tolerance { Tolerance, tighter }
 
 // A none stands for a `*`: every kind, every town, no first day or no last day. The town is spelled
 // as in the tables.
@@ -59,9 +59,7 @@ fn tighten_day(tolerances: [Tolerance], limits: [Limit], day: Day) -> List<Toler
 
     if not limit.has_day(day) { continue }
     for kind, edit each in allowed {
-      if not limit.has_kind(kind) { continue }
-      each.earlier = min(each.earlier, limit.most.earlier)
-      each.later = min(each.later, limit.most.later)
+      if limit.has_kind(kind) { each = tighter(each, limit.most) }
     }
   }
 

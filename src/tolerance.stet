@@ -8,6 +8,11 @@ import ./timetable { Minute, Times, last_minute }
 // The most minutes by which a kind of time may move each way. Zero forbids that direction.
 pub data Tolerance { earlier: Size = 0, later: Size = 0 }
 
+// Returns the lesser of the two in each direction.
+pub fn tighter(one: Tolerance, other: Tolerance) -> Tolerance {
+  Tolerance { earlier: min(one.earlier, other.earlier), later: min(one.later, other.later) }
+}
+
 // What may be published in place of an approved time.
 pub data Window { earliest: Minute, latest: Minute }
 
@@ -94,8 +99,4 @@ pub fn is_wasted(tolerances: [Tolerance], pair: Follow) -> Bool {
   (one, other) = (tolerances[pair.follower], tolerances[pair.leader])
   exact = Tolerance {}
   (one != exact or other != exact) and tighter(one, other) == exact
-}
-
-fn tighter(one: Tolerance, other: Tolerance) -> Tolerance {
-  Tolerance { earlier: min(one.earlier, other.earlier), later: min(one.later, other.later) }
 }
