@@ -5,17 +5,17 @@ import ./distance { Sizes }
 // `references` are positions of towns, in order. `groups[t]` is a position in `references`.
 pub data Grouping { references: List<Size>, groups: List<Size> }
 
-pub type ReferenceLimit = Int where it >= 1
+pub type MaxReferences = Int where it >= 1
 
 // Some towns to use as references, and the size of the dataset if they are.
 data Choice { references: List<Size>, size: Int }
 
-pub fn group(sizes: Sizes, limit: ReferenceLimit) -> Grouping {
-  claim result.references.size <= limit
+pub fn group(sizes: Sizes, max_references: MaxReferences) -> Grouping {
+  claim result.references.size <= max_references
 
   if sizes.tables.is_empty() { return Grouping { references: [], groups: [] } }
 
-  references = search(sizes, limit).references.sorted()
+  references = search(sizes, max_references).references.sorted()
   groups: List<Size> = List.filled_by(sizes.tables.size, town => {
     // A reference town keeps its own table, even if another suits it as well.
     references.find(town)
@@ -27,20 +27,20 @@ pub fn group(sizes: Sizes, limit: ReferenceLimit) -> Grouping {
 }
 
 // Adds, drops and replaces one reference at a time, until none of those saves anything.
-fn search(sizes: Sizes, limit: ReferenceLimit) -> Choice {
-  claim result.references.size <= limit
+fn search(sizes: Sizes, max_references: MaxReferences) -> Choice {
+  claim result.references.size <= max_references
 
   var best = with_best_addition(sizes, [])
   loop {
     size_before = best.size
-    while best.references.size < limit {
+    while best.references.size < max_references {
       if not best.improve(with_best_addition(sizes, best.references)) { break }
     }
 
     for reference in copy best.references {
       others = best.references.filter(other => other != reference)
       if not others.is_empty() { _ = best.improve(choice_of(sizes, others)) }
-      if others.size < limit { _ = best.improve(with_best_addition(sizes, others)) }
+      if others.size < max_references { _ = best.improve(with_best_addition(sizes, others)) }
     }
 
     if best.size == size_before { return best }

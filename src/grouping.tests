@@ -11,7 +11,7 @@ test "each cluster gets its middle town as a reference" {
     == Grouping { references: [1, 4], groups: [0, 0, 0, 1, 1, 1] }
 }
 
-test "a reference is added only if it pays for its table, and is within the limit" {
+test "a reference is added only if it pays for its table, and there's room for it" {
   expect group(towns_at([0, 1, 2, 3, 40], 50), 9).references == [2]
   expect group(towns_at([0, 1, 2, 3, 400], 50), 9).references.size == 2
   expect group(towns_at([0, 1, 2, 3, 400], 50), 1).references == [2]
@@ -21,16 +21,16 @@ test "an early reference is dropped once later ones do its work" {
   expect group(towns_at([0, 0, 0, 40, 100, 100, 100], 50), 9).references == [0, 4]
 }
 
-type Limit = Int where 1 <= it <= 4
+type FewReferences = Int where 1 <= it <= 4
 
 test "every town gets its best reference, and no one change would save room" (
   places: [u8; 7],
   table_size: u8,
-  limit: Limit,
+  max_references: FewReferences,
 ) {
   sizes = towns_at(places.map(place => Int(place)), Int(table_size) + 1)
-  Grouping { references, groups } = group(sizes, limit)
-  expect 1 <= references.size <= limit
+  Grouping { references, groups } = group(sizes, max_references)
+  expect 1 <= references.size <= max_references
   for position, reference in references { expect groups[reference] == position }
 
   var size = references.sum(reference => sizes.tables[reference])
@@ -42,7 +42,7 @@ test "every town gets its best reference, and no one change would save room" (
     for added in 0..=7 {
       var others = references.filter(reference => reference != dropped)
       if added < 7 { others.push(added) }
-      if 1 <= others.size <= limit { expect size <= plain_size(sizes, others) }
+      if 1 <= others.size <= max_references { expect size <= plain_size(sizes, others) }
     }
   }
 }

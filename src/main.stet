@@ -13,7 +13,7 @@ import ./account { Account }
 import ./dataset { Dataset }
 import ./expand
 import ./follow { Follow, FollowNames }
-import ./grouping { ReferenceLimit }
+import ./grouping { MaxReferences }
 import ./limits { Limit }
 import ./limits_file
 import ./names { quoted, town_key, unknown_kind }
@@ -33,11 +33,11 @@ type Command =
 type TableFiles = List<cli.File> where it.size > 0, "name at least one file of tables"
 
 data Build {
-  out: cli.File,                        // the folder to create
-  tolerances: cli.File?,                // how far each time may move; without this, none may
-  limits: cli.File?,                    // tighter limits for some times, towns and dates
-  follow: FollowNames?,                 // shift the first time by the same minutes as the second
-  max_references: ReferenceLimit = 12,  // use at most N reference tables
+  out: cli.File,                       // the folder to create
+  tolerances: cli.File?,               // how far each time may move; without this, none may
+  limits: cli.File?,                   // tighter limits for some times, towns and dates
+  follow: FollowNames?,                // shift the first time by the same minutes as the second
+  max_references: MaxReferences = 12,  // use at most N reference tables
 }
 
 data Expand {

@@ -163,12 +163,12 @@ fn unrelated_towns_csv() -> Text {
 }
 
 test "there are at most --max-references reference tables, or else 12" with scenarios {
-  (option, limit) = each(("--max-references 1", 1), ("--max-references 13", 13), ("", 12))
+  (option, most) = each(("--max-references 1", 1), ("--max-references 13", 13), ("", 12))
   with_tool(() => {
     write_file("unrelated.csv", unrelated_towns_csv())
     expect run_command("build unrelated.csv -o out {option}").exit_code == 0
     saved = json.decode<Dataset>(read_file("out/dataset.json") else panic("it was built"))
-    expect saved.references.size == limit
+    expect saved.references.size == most
   })
 }
 

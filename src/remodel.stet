@@ -6,7 +6,7 @@ import ./dataset { Adjustment, Dataset, Offset, Town, offset_time, spans_of }
 import ./distance
 import ./fit { Target, fit_offsets }
 import ./follow { Follow, is_among, partner_of }
-import ./grouping { ReferenceLimit }
+import ./grouping { MaxReferences }
 import ./limits { DailyTolerances, Limit, tighten }
 import ./rules {
   fills_no_day, has_exact_exceptions, keeps_every_rule, keeps_gap, keeps_limits, keeps_order,
@@ -20,7 +20,7 @@ pub fn remodel(
   tolerances: [Tolerance],
   limits: [Limit],
   follow: Follow?,
-  max_references: ReferenceLimit,
+  max_references: MaxReferences,
 ) -> Dataset {
   require approved.tables.all(table => table.has_kinds(tolerances.size))
   require is_among(follow, tolerances.size)
