@@ -3,11 +3,12 @@
 part account_rules
 
 import parallel
-import ./changes { Change, are_the_changes, find_changes }
+import ./changes { Change, are_the_changes, find_changes, largest_shifts }
 import ./compliance { Tally, tally }
 import ./coverage { Coverage, find_coverage }
 import ./dataset { Dataset, Town, offset_time }
 import ./limits { Limit }
+import ./limits_file
 import ./report { Report, has_rows }
 import ./sheet { Cells, cells_of }
 import ./timetable { Approved, Day, Timetable, clock_text, date_text }
@@ -23,10 +24,8 @@ const towns_header: List<Text> = [
   "most_later",
 ]
 
-const compliance_header: List<Text> = [
-  "time", "earlier", "later", "town", "from", "to", "covered", "changed", "most_earlier",
-  "most_later",
-]
+const compliance_header: List<Text> =
+  limits_file.columns + ["covered", "changed", "most_earlier", "most_later"]
 
 // There's a list of changes, and a count of missing days, for each of the dataset's towns, and a
 // tally for each limit. `limited` is the tally of all the limits together.
@@ -145,6 +144,7 @@ pub fn Account.towns_csv(self) -> Text {
     invariant out.rows() == @town_rows(at)
 
     shifts = @changes[at].map(change => change.shift())
+    (most_earlier, most_later) = largest_shifts(shifts)
     out.add([
       town.name,
       @dataset.references[town.reference].town,
@@ -153,8 +153,8 @@ pub fn Account.towns_csv(self) -> Text {
       "{range_count(town)}",
       "{exception_count(town)}",
       "{shifts.size}",
-      "{max(-(shifts.min() else 0), 0)}",
-      "{max(shifts.max() else 0, 0)}",
+      "{most_earlier}",
+      "{most_later}",
     ])
   }
 

@@ -7,6 +7,13 @@ pub data Change { day: Day, kind: Size, approved: Minute, shown: Minute }
 // This is negative if the time moved earlier.
 pub fn Change.shift(self) -> Int { @shown - @approved }
 
+// Returns the most minutes by which any of these moved earlier, and then later. A shift is negative
+// if it's earlier, and a direction in which nothing moved gets 0.
+pub fn largest_shifts(shifts: [Int]) -> (Int, Int) {
+  (lowest, highest) = (shifts.min() else 0, shifts.max() else 0)
+  (max(-lowest, 0), max(highest, 0))
+}
+
 // Returns the changes by date, and then in the order of the day.
 pub fn find_changes(table: Timetable, town: Town, reference: Timetable) -> List<Change> {
   claim are_the_changes(result, table, town, reference)

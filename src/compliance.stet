@@ -1,6 +1,6 @@
 // Counts the times that limits cover, and how those moved. It works from the account's changes, and
 // not from the tolerances that the fit was given, so it would show a limit that was broken.
-import ./changes { Change }
+import ./changes { Change, largest_shifts }
 import ./limits { Limit }
 import ./timetable { Day, Timetable }
 
@@ -21,12 +21,8 @@ pub fn tally(limits: [Limit], tables: [Timetable], changes: [List<Change>]) -> T
     shifts.append(moved)
   }
 
-  Tally {
-    covered,
-    changed: shifts.size,
-    most_earlier: max(-(shifts.min() else 0), 0),
-    most_later: max(shifts.max() else 0, 0),
-  }
+  (most_earlier, most_later) = largest_shifts(shifts)
+  Tally { covered, changed: shifts.size, most_earlier, most_later }
 }
 
 // Returns how many of the town's times are covered, and the shift of each of those that changed.
