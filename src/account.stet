@@ -9,7 +9,7 @@ import ./coverage { Coverage, find_coverage }
 import ./dataset { Dataset, Town, offset_time }
 import ./limits { Limit }
 import ./limits_file
-import ./report { Report, has_rows }
+import ./report { Report, has_rows, table_with_bare_stars }
 import ./sheet { Cells, cells_of }
 import ./timetable { Approved, Day, Timetable, clock_text, date_text }
 
@@ -165,12 +165,12 @@ pub fn Account.towns_csv(self) -> Text {
 pub fn Account.compliance_csv(self) -> Text {
   claim @is_compliance_csv(result)
 
-  var out = Report.new(compliance_header)
+  var rows: List<List<Text>> = [compliance_header]
   for at, limit in @limits {
-    invariant out.rows() == @compliance_rows(at)
+    invariant rows.map(row => cells_of(row)) == @compliance_rows(at)
 
     Tally { covered, changed, most_earlier, most_later } = @tallies[at]
-    out.add([
+    rows.push([
       if limit.kind is some(kind) { @dataset.kinds[kind] } else { "*" },
       "{limit.most.earlier}",
       "{limit.most.later}",
@@ -184,7 +184,7 @@ pub fn Account.compliance_csv(self) -> Text {
     ])
   }
 
-  out.finish_with_bare_stars()
+  table_with_bare_stars(rows)
 }
 
 // Returns the day and the kind of each exception, in order.

@@ -13,7 +13,7 @@ pub fn Report.new(header: [Text]) -> Report {
   require header.size > 0
   claim result.rows() == [cells_of(header)]
 
-  var report = Report { out: csv.Writer.for_people(',', line_ending: :lf), written: proof_only([]) }
+  var report = Report { out: guarded_writer(), written: proof_only([]) }
   report.add(header)
   report
 }
@@ -41,40 +41,45 @@ pub fn Report.finish(take self) -> Text {
   @out.take_text()
 }
 
-// The writer quotes every cell of a row that has a `*`. This takes those quotes off again, unless
-// another cell needs them to guard it.
-pub fn Report.finish_with_bare_stars(take self) -> Text {
-  claim has_rows(result, (old self).rows())
+// Writes a table that has `*` cells, as compliance.csv does. Its rows have to look like the
+// publisher's own rows of limits, but the guarded writer would quote every cell of a row with a
+// `*`. No spreadsheet runs a `*`, so a row is guarded only if its other cells need that.
+pub fn table_with_bare_stars(rows: [List<Text>]) -> Text {
+  require rows.all(row => row.size > 0)
+  claim has_rows(result, rows.map(row => cells_of(row)))
 
-  guarded = @finish()
-  rows = read_back(guarded)
-  var bare = ""
-  for at, line in guarded.lines() {
-    if needs_guard(rows[at].filter(cell => cell != "*")) {
-      bare.add("{line}\n")
+  var text = ""
+  for at, row in rows {
+    invariant csv.is_written_table(text, rows[..at], ',', true)
+
+    var out = if needs_guard(row.filter(cell => cell != "*")) {
+      guarded_writer()
     } else {
-      csv.add_exact_row(edit bare, rows[at], ',', :lf)
+      bare_writer()
     }
+
+    out.write_row(row)
+    spec before = text
+    text.add(out.take_text())
+    proof csv.written_table_grows(text, before, rows, at, guarded_writer())
   }
 
-  if read_back(bare) != rows { panic("only quotes were taken off") }
-  bare
+  proof csv.written_table_reads_back(text, rows, ',', true)
+  text
 }
 
+// The library keeps its rule for this private, so the only way to ask is to write the cells.
 fn needs_guard(cells: [Text]) -> Bool {
-  var guarded = csv.Writer.for_people(','), exact = csv.Writer.for_programs(',')
+  claim result or cells.all(cell => csv.reads_back_as(cell, cell, true))
+
+  var guarded = guarded_writer(), bare = bare_writer()
   guarded.write_row(cells)
-  exact.write_row(cells)
-  guarded.take_text() != exact.take_text()
+  bare.write_row(cells)
+  guarded.take_text() != bare.take_text()
 }
 
-fn read_back(text: Str) -> List<List<Text>> {
-  require not text.starts_with("\u{feff}")  // The reader would skip it.
-  claim csv.is_table(text, ',', Size.largest())
-  claim result.map(row => cells_of(row)) == csv.table_of(text, ',')
-
-  csv.rows(text, ',') catch _ { panic("a report is valid CSV") }
-}
+fn guarded_writer() -> csv.Writer { csv.Writer.for_people(',', line_ending: :lf) }
+fn bare_writer() -> csv.Writer { csv.Writer.for_programs(',', line_ending: :lf) }
 
 // The text is valid CSV with just these rows, once any ' that guards against a formula is removed.
 pub spec fn has_rows(text: [u8], rows: [Cells]) -> Bool {

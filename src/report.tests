@@ -1,7 +1,5 @@
 fn line_for(name: Str) -> Text {
-  var report = Report.new(["time", "town", "from"])
-  report.add(["*", name, "*"])
-  report.finish_with_bare_stars().lines()[1]
+  table_with_bare_stars([["time", "town", "from"], ["*", name, "*"]]).lines()[1]
 }
 
 test "a * has no quotes beside an ordinary name" {
