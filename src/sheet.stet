@@ -23,7 +23,7 @@ pub fn Row.read_minutes(self, column: Size) -> Size {
   fail @mistake("\"{cell}\" isn't a number of minutes such as 0 or 2")
 }
 
-// Every row that this gives has as many cells as the header.
+// Every row that this gives has as many cells as the header. `lines` is for `check_one_line`.
 pub type Sheet { pub readonly header: Row, reader: csv.Reader, lines: List<Str> }
   claim not @reader.is_exact()
 
@@ -75,16 +75,7 @@ fn next_row(edit reader: csv.Reader, lines: [Str]) -> Row? {
     spec before = csv.table_of(reader.remaining(), reader.separator_byte())
     has_row = reader.next() catch e { fail Mistake { line: e.line, message: "{e.kind.message()}" } }
     if not has_row { return none }
-
-    // CSV lets a cell span lines, so two stray quotes would swallow the rows between them.
-    if reader.row.any(cell => cell.has('\n')) {
-      fail Mistake { line: reader.line, message: "a quote isn't closed on this line" }
-    }
-
-    if inner_break(lines[reader.line - 1]) is some(found) {
-      message = "a cell has the line break {quoted("{found}")} in it"
-      fail Mistake { line: reader.line, message }
-    }
+    check_one_line(lines[reader.line - 1], reader.line)
 
     cells = reader.row.map(cell => copy unicode.trim(cell))
     spec after = csv.table_of(reader.remaining(), reader.separator_byte())
@@ -96,12 +87,25 @@ fn next_row(edit reader: csv.Reader, lines: [Str]) -> Row? {
   }
 }
 
-// Only LF and CR LF end a row, so any of Unicode's other line breaks would join the text on its two
-// sides into one.
-fn inner_break(line: Str) -> Char? {
-  unicode.trim(line).chars.first_where(c => {
-    c is '\r' | '\u{b}' | '\u{c}' | '\u{85}' | '\u{2028}' | '\u{2029}'
-  })
+// A row has to be one line, or two days could be read as one, and a town would lose a day without
+// a word. This takes the line that a valid CSV row starts on, as it is in the file.
+//
+// The row's cells won't do. A break before or after a whole row is only padding, but one just
+// inside its first or last quote is refused, and both give the same cells.
+fn check_one_line(text: Str, line: Int) {
+  // CSV lets a cell span lines, so two stray quotes would swallow the rows between them.
+  if text.count("\"") % 2 == 1 {
+    fail Mistake { line, message: "a quote isn't closed on this line" }
+  }
+
+  // Only LF and CR LF end a row, so any other break would join the text on its two sides.
+  if unicode.trim(text).chars.first_where(c => is_other_break(c)) is some(found) {
+    fail Mistake { line, message: "a cell has the line break {quoted("{found}")} in it" }
+  }
+}
+
+fn is_other_break(c: Char) -> Bool {
+  c is '\r' | '\u{b}' | '\u{c}' | '\u{85}' | '\u{2028}' | '\u{2029}'
 }
 
 // A row's cells, as a proof sees them.

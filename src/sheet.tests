@@ -70,3 +70,10 @@ test "a page break or the like that's before or after a row is only padding" {
   padding = each(line_endings.filter(ending => ending != "\r"))
   expect all_rows("a,b{padding}\n{padding}\n{padding}c,d\n") == ["a/b", "c/d"]
 }
+
+test "the same break is refused just inside a row's first or last quote" {
+  ending = each(line_endings.filter(ending => not ending.has('\n')))
+  row = each("\"{ending}c\",d", "c,\"d{ending}\"")
+  expect complaint(() => all_rows("a,b\n{row}\n"))
+    == "2: a cell has the line break {quoted(ending)} in it"
+}
