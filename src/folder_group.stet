@@ -32,19 +32,26 @@ fn keep_group(out: Path) {
   replaced = file_details.metadata(out, follow: false) else return
   wanted = sharing_of(replaced)
   :ok(parent) = FileInfo.open_parent(out, :manage) else fail GroupNotKept {}
+  if is_kept_anyway(wanted, parent) { return }
 
-  // On any system, a new folder gets either this user's group or its parent's.
+  for draft in unfinished_folders(parent, out, replaced.user) { set_sharing(draft, wanted) }
+}
+
+// On any system, a new folder gets either this user's group or its parent's.
+fn is_kept_anyway(wanted: Sharing, parent: OpenFile) -> Bool {
   ordinary = Sharing { group: Process.group(), is_setgid: false }
-  if wanted == ordinary and sharing_of(file_details.metadata_of(parent)) == ordinary { return }
+  wanted == ordinary and sharing_of(file_details.metadata_of(parent)) == ordinary
+}
 
+// Opens the folder that will become `out`, which is still empty. So may be some that a killed build
+// left, which can't be told from it, so this returns those too.
+fn unfinished_folders(parent: OpenFile, out: Path, owner: Int) -> List<OpenFile> {
   // `stet doc file_trees.save_tree_with` names the folder that holds the unfinished one.
   name = out.name() else fail GroupNotKept {}
   stage = open_in(parent, concat([".partial-tree-of-", name.bytes]))
-
-  // It's still empty. So may be some that a killed build left, which can't be told from it.
-  drafts = empty_folders(stage, replaced.user)
+  drafts = empty_folders(stage, owner)
   if drafts.is_empty() { fail GroupNotKept {} }
-  for draft in drafts { set_sharing(draft, wanted) }
+  drafts
 }
 
 // Opens the owner's empty folders, at any depth.
@@ -82,7 +89,13 @@ fn open_in(folder: OpenFile, name: [u8]) -> OpenFile {
   opened
 }
 
-// Such a folder can't be replaced at all.
+// file_trees won't replace another user's folder, even an empty one, and says only that it exists.
+// That would puzzle someone who was given an empty shared folder, so this fails with the advice
+// that they'd get if it were their own. It returns if `refusal` has any other cause.
+fn fail_if_owned_by_another(out: Path, refusal: error.Error) {
+  if refusal.code == "exists" and is_empty_folder_of_another_user(out) { fail GroupNotKept {} }
+}
+
 fn is_empty_folder_of_another_user(out: Path) -> Bool {
   file_details.metadata(out, follow: false) is some(found)
     and found.kind is :folder

@@ -170,7 +170,7 @@ fn save(out: Path, remodeled: Dataset, account: Account) {
       add_file(edit folder, "compliance.csv", account.compliance_csv())
     }
   }) catch error.Error(e) {
-    if e.code == "exists" and is_empty_folder_of_another_user(out) { fail GroupNotKept {} }
+    fail_if_owned_by_another(out, e)
     fail e
   }
 }
@@ -230,13 +230,15 @@ fn build(files: [cli.File], options: Build) {
     fail Failure.file_trouble("{options.out} was created, but its summary was lost: {e}")
   }
 
-  if pair is some(both) and tolerance.is_wasted(tolerances, both) {
-    named = "{approved.kinds[both.follower]} and {approved.kinds[both.leader]}"
-    warn("{named} have no tolerance in the same direction, so with --follow neither moves")
-  }
+  if pair is some(both) { warn_if_frozen(both, tolerances, approved.kinds) }
 }
 
-fn warn(message: Str) {
+// The times are still right, but the publisher's tolerance for the pair has gone unused.
+fn warn_if_frozen(pair: Follow, tolerances: [Tolerance], kinds: [Text]) {
+  if not tolerance.is_wasted(tolerances, pair) { return }
+
+  named = "{kinds[pair.follower]} and {kinds[pair.leader]}"
+  message = "{named} have no tolerance in the same direction, so with --follow neither moves"
   Log.line("prayer-offsets: warning: {system.unquoted_line(message)}")
 }
 
@@ -261,7 +263,7 @@ fn run(command: Command) {
   }
 }
 
-fn report(exit_code: u8, message: Str) -> u8 {
+fn print_failure(exit_code: u8, message: Str) -> u8 {
   io.report(exit_code, "prayer-offsets: {system.unquoted_line(message)}")
 }
 
@@ -272,8 +274,8 @@ fn main() -> u8 {
 
   run(command) catch failure {
     return match failure {
-      :bad_input(message) => report(1, message)
-      :file_trouble(message) => report(2, message)
+      :bad_input(message) => print_failure(1, message)
+      :file_trouble(message) => print_failure(2, message)
     }
   }
 
